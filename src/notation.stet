@@ -1,0 +1,147 @@
+// Reads the notation, which README.md describes.
+import ./song { Accidental, Letter, Note, Octave, Song, Spelling, Syllable, Tempo }
+
+// What's wrong with a song, in words for its author.
+pub data Mistake { line_number: Int, message: Text }
+
+// What a whole beat, or half of one, holds.
+type Symbol = note(Spelling) | hold | rest
+
+// Reads the symbol at the start of `text`, and returns it with the text that follows it.
+fn read_symbol(text: Str) -> (Symbol, Str)? {
+  if text.strip_prefix("-") is some(after) { return (:hold, after) }
+  if text.strip_prefix(".") is some(after) { return (:rest, after) }
+  letter = try Letter.all.first_where(each => text.starts_with(each.name.upper_ascii()))
+  (accidental, after_accidental) = match text.get(1) else ' ' {
+    '#' => (Accidental.sharp, 2)
+    'b' => (Accidental.flat, 2)
+    else => (Accidental.natural, 1)
+  }
+
+  octave: Octave = match text.get(after_accidental) else ' ' {
+    '\'' => 1
+    ',' => -1
+    else => 0
+  }
+
+  (:note(Spelling { letter, accidental, octave }), text[after_accidental + octave.abs()..])
+}
+
+// Returns what happens in each half of a beat.
+fn read_beat(word: Str) -> [Symbol; 2]? {
+  (first, after_first) = try read_symbol(word)
+  if after_first.is_empty() {
+    return [first, if first is :rest { :rest } else { :hold }]
+  }
+
+  (second, after_second) = try read_symbol(after_first)
+  if after_second.is_empty() { [first, second] } else { none }
+}
+
+// Splits words at spaces and hyphens. A lone _ gives none, as its note has no syllable of its own.
+fn read_syllables(words: Str) -> List<Syllable?> {
+  var syllables = List<Syllable?>()
+  for word in words.words() {
+    parts = word.split('-').filter(part => not part.is_empty())
+    for index, part in parts {
+      ends_word = index == parts.size - 1 and not word.ends_with("-")
+      syllables.push(if part == "_" { none } else { Syllable { text: part, ends_word } })
+    }
+  }
+
+  syllables
+}
+
+type Reader {
+  song: Song = Song {},
+  line_number: Int = 0,
+  settings_seen: List<Text> = [],
+  wordless_from: Size? = none,  // The first note of the last line of tune, until it's given words.
+}
+
+fn Reader.mistake(self, take message: Text) -> Mistake {
+  Mistake { line_number: @line_number, message }
+}
+
+fn Reader.add_tick(edit self, symbol: Symbol) {
+  now = @song.curtain
+  match symbol {
+    :note(spelling) => @song.notes.push(Note { start: now, length: 1, spelling })
+    :hold => {
+      if @song.notes.last()?.end() != now { fail @mistake("there's no note for this - to hold") }
+      @song.notes[@song.notes.size - 1].length += 1
+    }
+    :rest => {}
+  }
+
+  @song.curtain += 1
+}
+
+fn Reader.add_beat(edit self, word: Str) {
+  halves = read_beat(word) else fail @mistake(
+    "\"{word}\" isn't a beat. Write one like C, F#, Bb, G, or C', or two like CD"
+  )
+  for symbol in halves { @add_tick(symbol) }
+}
+
+fn Reader.end_bar(edit self) {
+  if @song.curtain > (@song.bar_ends.last() else 0) { @song.bar_ends.push(@song.curtain) }
+}
+
+fn Reader.add_tune(edit self, line: Str) {
+  @wordless_from = @song.notes.size
+  for word in line.replace("|", " | ").words() {
+    if word == "|" { @end_bar() } else { @add_beat(word) }
+  }
+
+  @end_bar()
+}
+
+fn Reader.add_words(edit self, words: Str) {
+  first = @wordless_from.take() else fail @mistake("these words have no line of tune above them")
+  syllables = read_syllables(words)
+  note_count = @song.notes.size - first
+  if syllables.size != note_count {
+    written = syllables.size.with_noun("syllable", "syllables")
+    fail @mistake("the words have {written}, for {note_count.with_noun("note", "notes")}")
+  }
+
+  for index, syllable in syllables { @song.notes[first + index].syllable = syllable }
+}
+
+fn Reader.set(edit self, name: Str, value: Str) {
+  if @settings_seen.has(name) { fail @mistake("the {name} is given twice") }
+  @settings_seen.push(name)
+  match name {
+    "title" => @song.title = value
+    "tempo" => {
+      number = value.to_int() else fail @mistake("the tempo has to be a whole number")
+      @song.tempo = Tempo.of(number) else fail @mistake("the tempo has to be from 30 to 240")
+    }
+    "seed" => @song.seed = value.to_int() else fail @mistake("the seed has to be a whole number")
+    else => fail @mistake("expected title:, tempo:, seed: or words:, but found \"{name}:\"")
+  }
+}
+
+fn Reader.add_line(edit self, line: Str) {
+  if line.is_empty() or line.starts_with("#") { return }
+  match line.cut(':') {
+    ("words", some(words)) => @add_words(words)
+    (name, some(value)) => @set(name, value.trim())
+    (_, none) => @add_tune(line)
+  }
+}
+
+pub fn read_song(text: Str) -> Song {
+  var reader = Reader {}
+  for line in text.trim_prefix("\u{feff}").lines() {
+    reader.line_number += 1
+    reader.add_line(line.trim())
+  }
+
+  if reader.song.notes.is_empty() {
+    fail Mistake { line_number: 1, message: "the song has no notes" }
+  }
+
+  reader.song
+}

@@ -1,0 +1,55 @@
+// A song as it's written. Time is counted in ticks from the first beat.
+
+// A beat can be split in two and no further.
+pub const ticks_per_beat = 2
+
+// A MIDI note number. The notation reaches from Cb, to B#' and no further.
+pub type Pitch = Int where 47 <= it <= 84
+
+// In beats a minute.
+pub type Tempo = Int where 30 <= it <= 240
+
+pub table Letter | semitones: Int {
+  c              | 0
+  d              | 2
+  e              | 4
+  f              | 5
+  g              | 7
+  a              | 9
+  b              | 11
+}
+
+pub table Accidental | semitones: Int {
+  flat               | -1
+  natural            | 0
+  sharp              | 1
+}
+
+// Counted from the octave of middle C.
+pub type Octave = Int where -1 <= it <= 1
+
+// A pitch as it's spelled. F# and Gb sound the same, but stand on different lines of the stave.
+pub data Spelling { letter: Letter, accidental: Accidental = :natural, octave: Octave = 0 }
+
+pub fn Spelling.pitch(self) -> Pitch {
+  60 + 12 * @octave + @letter.semitones + @accidental.semitones
+}
+
+pub data Syllable { text: Text, ends_word: Bool }
+
+pub data Note { start: Int, length: Int, spelling: Spelling, syllable: Syllable? = none }
+
+pub fn Note.end(self) -> Int { @start + @length }
+
+pub data Song {
+  title: Text = "A Song for Vegetables",
+  tempo: Tempo = 104,
+  seed: Int = 1,
+  notes: List<Note> = [],    // The chorus's tune, in order.
+  bar_ends: List<Int> = [],  // In order. The last one is the curtain.
+  curtain: Int = 0,          // When the tune ends.
+}
+
+expect Spelling { letter: :a }.pitch() == 69
+expect Spelling { letter: :c, accidental: :flat, octave: -1 }.pitch() == 47
+expect Spelling { letter: :b, accidental: :sharp, octave: 1 }.pitch() == 84
