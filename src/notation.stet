@@ -1,5 +1,6 @@
 // Reads the notation, which README.md describes.
-import ./song { Accidental, Letter, Note, Octave, Song, Spelling, Syllable, Tempo }
+import ./signs
+import ./song { Accidental, Cue, Letter, Note, Octave, Song, Spelling, Syllable, Tempo }
 
 // What's wrong with a song, in words for its author.
 pub data Mistake { line_number: Int, message: Text }
@@ -52,8 +53,16 @@ fn read_syllables(words: Str) -> List<Syllable?> {
   syllables
 }
 
+// A cue whose ] hasn't been reached.
+data OpenCue { sign: signs.Sign, start: Int, first_note: Size, line_number: Int }
+
+// A cue's notes are copied at the very end, since their words come on a later line.
+data ClosedCue { opening: OpenCue, end: Int, end_note: Size }
+
 type Reader {
   song: Song = Song {},
+  open_cue: OpenCue? = none,
+  closed_cues: List<ClosedCue> = [],
   line_number: Int = 0,
   settings_seen: List<Text> = [],
   wordless_from: Size? = none,  // The first note of the last line of tune, until it's given words.
@@ -65,10 +74,15 @@ fn Reader.mistake(self, take message: Text) -> Mistake {
 
 fn Reader.add_tick(edit self, symbol: Symbol) {
   now = @song.curtain
+  if @open_cue?.start == now and symbol is not :note(_) {
+    fail @mistake("his line has to begin with a note")
+  }
+
   match symbol {
     :note(spelling) => @song.notes.push(Note { start: now, length: 1, spelling })
     :hold => {
       if @song.notes.last()?.end() != now { fail @mistake("there's no note for this - to hold") }
+      if @closed_cues.last()?.end == now { fail @mistake("a note can't be held past a ]") }
       @song.notes[@song.notes.size - 1].length += 1
     }
     :rest => {}
@@ -88,10 +102,45 @@ fn Reader.end_bar(edit self) {
   if @song.curtain > (@song.bar_ends.last() else 0) { @song.bar_ends.push(@song.curtain) }
 }
 
+fn Reader.begin_cue(edit self, mark: Str) {
+  if @open_cue is not none {
+    fail @mistake("this cue begins before the last one has its ]")
+  }
+
+  sign = signs.from_mark(mark) else {
+    marks = signs.Sign.all.map(each => "[{each.mark}").join(" ")
+    fail @mistake("a cue has to begin with one of these signs: {marks}")
+  }
+
+  @open_cue = OpenCue {
+    sign,
+    start: @song.curtain,
+    first_note: @song.notes.size,
+    line_number: @line_number,
+  }
+}
+
+fn Reader.end_cue(edit self) {
+  opening = @open_cue.take() else fail @mistake("this ] has no cue to end")
+  if opening.start == @song.curtain { fail @mistake("this cue gives him nothing to sing") }
+  @closed_cues.push(ClosedCue { opening, end: @song.curtain, end_note: @song.notes.size })
+}
+
 fn Reader.add_tune(edit self, line: Str) {
   @wordless_from = @song.notes.size
-  for word in line.replace("|", " | ").words() {
-    if word == "|" { @end_bar() } else { @add_beat(word) }
+  for word in line.replace("|", " | ").replace("]", " ] ").replace("[", " [").words() {
+    if word == "|" {
+      @end_bar()
+    } else if word == "]" {
+      @end_cue()
+    } else if word.strip_prefix("[") is some(after) {
+      // His first beat may follow the sign without a space.
+      mark = after.first_bytes(1)
+      @begin_cue(mark)
+      if after.size > mark.size { @add_beat(after[mark.size..]) }
+    } else {
+      @add_beat(word)
+    }
   }
 
   @end_bar()
@@ -132,6 +181,26 @@ fn Reader.add_line(edit self, line: Str) {
   }
 }
 
+fn Reader.finish(self) -> Song {
+  if @open_cue is some(cue) {
+    fail Mistake { line_number: cue.line_number, message: "this cue has no ] to end it" }
+  }
+
+  if @song.notes.is_empty() {
+    fail Mistake { line_number: 1, message: "the song has no notes" }
+  }
+
+  cues = @closed_cues.map(cue => Cue {
+    sign: cue.opening.sign,
+    start: cue.opening.start,
+    end: cue.end,
+    notes: copy @song.notes[cue.opening.first_note..cue.end_note],
+    line_number: cue.opening.line_number,
+  })
+
+  Song { ..@song, cues }
+}
+
 pub fn read_song(text: Str) -> Song {
   var reader = Reader {}
   for line in text.trim_prefix("\u{feff}").lines() {
@@ -139,9 +208,5 @@ pub fn read_song(text: Str) -> Song {
     reader.add_line(line.trim())
   }
 
-  if reader.song.notes.is_empty() {
-    fail Mistake { line_number: 1, message: "the song has no notes" }
-  }
-
-  reader.song
+  reader.finish()
 }

@@ -56,12 +56,32 @@ test "a mistake is named, with its line" {
   expect complaint("C D\nwords: la") == "2: the words have 1 syllable, for 2 notes"
 }
 
+test "a cue holds his line with its words, and may run over several lines" {
+  tune = read_song("C [~ D -\nwords: a b\nEF .][#G]\nwords: c d e")
+  expect tune.cues.map(cue => (cue.sign.mark, cue.start, cue.end, cue.line_number))
+    == [("~", 2, 10, 1), ("#", 10, 12, 3)]
+  expect tune.cues[0].notes == tune.notes[1..4]
+  expect tune.cues[1].notes == tune.notes[4..]
+  expect tune.cues[0].notes[2].syllable?.text == "d"
+}
+
+test "a mistake in a cue is named, with its line" {
+  expect complaint("C\n[~ D\nE") == "2: this cue has no ] to end it"
+  expect complaint("C ]") == "1: this ] has no cue to end"
+  expect complaint("[~ C [? D ] ]") == "1: this cue begins before the last one has its ]"
+  expect complaint("C [~ ]") == "1: this cue gives him nothing to sing"
+  expect complaint(each("C [~ - D ]", "[~ .D ]")) == "1: his line has to begin with a note"
+  expect complaint("[~ C ] -") == "1: a note can't be held past a ]"
+  expect complaint(each("[ C ]", "[! C ]", "[é C ]", "[C ]"))
+    == "1: a cue has to begin with one of these signs: [? [~ [# [& [^ [@"
+}
+
 test "a word that isn't a beat is refused" {
   word = each("H", "c", "CDE", "C''", "C##", "C'#", "é", "Cé")
   expect complaint("C {word}").starts_with("1: \"{word}\" isn't a beat")
 }
 
-const sample = "title: T\ntempo: 90\n# c\nC# D, | -E .Bb'\nwords: a-b _ é\n"
+const sample = "title: T\ntempo: 90\n# c\n[~ C# D, | -E ] .Bb'\nwords: a-b _ é\n"
 
 test "a damaged song is read or refused, and never crashes" (position: u16, new_byte: u8?) {
   var bytes = copy sample.bytes

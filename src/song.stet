@@ -1,4 +1,5 @@
 // A song as it's written. Time is counted in ticks from the first beat.
+import ./signs { Sign }
 
 // A beat can be split in two and no further.
 pub const ticks_per_beat = 2
@@ -41,11 +42,21 @@ pub data Note { start: Int, length: Int, spelling: Spelling, syllable: Syllable?
 
 pub fn Note.end(self) -> Int { @start + @length }
 
+// A stretch of the tune that the broccoli is supposed to sing along with the chorus.
+pub data Cue {
+  sign: Sign,
+  start: Int,
+  end: Int,
+  notes: List<Note>,  // His line, at the times when the chorus sings it.
+  line_number: Int,
+}
+
 pub data Song {
   title: Text = "A Song for Vegetables",
   tempo: Tempo = 104,
   seed: Int = 1,
   notes: List<Note> = [],    // The chorus's tune, in order.
+  cues: List<Cue> = [],      // In order, and never overlapping.
   bar_ends: List<Int> = [],  // In order. The last one is the curtain.
   curtain: Int = 0,          // When the tune ends.
 }
