@@ -1,7 +1,11 @@
 // These tests run the real main on a simulated machine.
 import server/scenarios { CommandResult, run_command }
 
-fn with_tool(scene: fn()) { scenarios.run(main, autostart: false, scene) }
+const scale = "title: Scale\ntempo: 120\nC | C [? C D E | F G A ] B C'\n"
+
+fn with_tool(scene: fn()) {
+  scenarios.run(main, autostart: false, files: [("song", scale)], scene)
+}
 
 test "signs lists each sign with its range" with scenarios {
   legend = """
@@ -17,5 +21,34 @@ test "signs lists each sign with its range" with scenarios {
     expect run_command("signs") == CommandResult { stdout: legend }
     expect run_command("--help").stdout.contains("usage")
     expect run_command("juggle").exit_code == 2
+  })
+}
+
+test "perform reports on a song from a file or from standard input" with scenarios {
+  expected = """
+    Scale
+    The chorus sings for 10 beats (5.00 s).
+
+    Cue 1, bar 2, beat 2: facing the wrong way, 2 beats (1.00 s) late.
+      The Broccoli is in position, apart from the direction.
+
+    The curtain falls. The Broccoli feels that it went well.
+    Notes due: 6. Notes sung: 6.
+
+    """
+  with_tool(() => {
+    expect run_command("perform song") == CommandResult { stdout: expected }
+    expect run_command("perform -", input: scale) == CommandResult { stdout: expected }
+  })
+}
+
+test "a mistake in the song exits with 1, and a missing file with 2" with scenarios {
+  with_tool(() => {
+    expect run_command("perform -", input: "C\nD ]")
+      == CommandResult { exit_code: 1, stderr: "broccoli: line 2: this ] has no cue to end\n" }
+    expect run_command("perform -", input: ['C', '\n', 0xff])
+      == CommandResult { exit_code: 1, stderr: "broccoli: line 2: this line isn't UTF-8\n" }
+    expect run_command("perform x")
+      == CommandResult { exit_code: 2, stderr: "broccoli: \"x\": no such file or folder\n" }
   })
 }

@@ -201,11 +201,12 @@ fn Reader.finish(self) -> Song {
   Song { ..@song, cues }
 }
 
-pub fn read_song(text: Str) -> Song {
+pub fn read_song(source: [u8]) -> Song {
   var reader = Reader {}
-  for line in text.trim_prefix("\u{feff}").lines() {
+  for line in source.split('\n') {
     reader.line_number += 1
-    reader.add_line(line.trim())
+    text = line.utf8() else fail reader.mistake("this line isn't UTF-8")
+    reader.add_line(text.trim_prefix("\u{feff}").trim())
   }
 
   reader.finish()

@@ -1,0 +1,30 @@
+// The stage manager's report, which says when he came in and why.
+import printf
+import ./captions
+import ./measure
+import ./performance { Performance }
+import ./song { Song, ticks_per_beat }
+
+// Names a tick's place in the written song, as in "bar 3, beat 1".
+fn place(written: Song, tick: Int) -> Text {
+  bars_before = written.bar_ends.partition_point(end => end <= tick)
+  bar_start = if bars_before == 0 { 0 } else { written.bar_ends[bars_before - 1] }
+  "bar {bars_before + 1}, beat {(tick - bar_start) / ticks_per_beat + 1}"
+}
+
+pub fn write(night: Performance) -> Text {
+  written = night.song
+  var text = "{printf.replace_control_chars(written.title)}\n"
+  text.add("The chorus sings for {measure.describe(written.curtain, written.tempo)}.\n\n")
+  for index, caption in captions.for_entrances(night) {
+    entrance = night.entrances[index]
+    cue = entrance.cue
+    delay = measure.describe(entrance.start() - cue.start, written.tempo)
+    text.add("Cue {index + 1}, {place(written, cue.start)}: {cue.sign.reason}, {delay} late.\n")
+    text.add("  {caption}\n\n")
+  }
+
+  notes_due = written.cues.sum(cue => cue.notes.size)
+  notes_sung = night.entrances.sum(entrance => entrance.notes.size)
+  text + "{captions.for_ending(night)}\nNotes due: {notes_due}. Notes sung: {notes_sung}.\n"
+}
