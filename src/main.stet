@@ -2,6 +2,7 @@
 import cli
 import io
 import printf
+import ./example
 import ./notation { Mistake }
 import ./performance
 import ./report
@@ -10,9 +11,15 @@ import ./signs
 // Turns a school play's song, and the reasons the broccoli is late, into a round.
 type Command =
   | perform(song: cli.FileOrDash)  // perform a song (- for standard input), and report on it
+  | example(Example)               // print an example song
   | signs                          // list what can detain him, and for how long
 
+data Example {
+  seed: Int = 1,  // each seed gives its own tune
+}
+
 Command is cli.Cli
+Example is cli.Cli { seed as "--seed N" }
 
 fn perform(song_path: Path?) {
   input = io.reader_or_stdin(song_path)
@@ -23,6 +30,7 @@ fn perform(song_path: Path?) {
 fn run(command: Command) {
   match command {
     :perform(song) => perform(song.path())
+    :example(options) => io.write_stdout(example.compose(options.seed))
     :signs => io.write_stdout(signs.legend())
   }
 }

@@ -52,3 +52,13 @@ test "a mistake in the song exits with 1, and a missing file with 2" with scenar
       == CommandResult { exit_code: 2, stderr: "broccoli: \"x\": no such file or folder\n" }
   })
 }
+
+test "the example can be piped into perform" with scenarios {
+  with_tool(() => {
+    expect run_command("example") == run_command("example --seed 1")
+    printed = run_command("example --seed -7").stdout
+    expect printed.contains("seed: -7\n")
+    expect run_command("perform -", input: printed).stdout
+      .ends_with("Notes due: 42. Notes sung: 42.\n")
+  })
+}
