@@ -7,29 +7,55 @@ import ./notation { Mistake }
 import ./performance
 import ./report
 import ./signs
+import ./sound { Recording, TooLong }
 
 // Turns a school play's song, and the reasons the broccoli is late, into a round.
 type Command =
-  | perform(song: cli.FileOrDash)  // perform a song (- for standard input), and report on it
-  | example(Example)               // print an example song
-  | signs                          // list what can detain him, and for how long
+  // perform a song (- for standard input), and report on it
+  | perform(song: cli.FileOrDash, Outputs)
+  | example(Example)  // print an example song
+  | signs             // list what can detain him, and for how long
+
+data Outputs {
+  sound: cli.File?,  // save the sound, as WAV
+}
 
 data Example {
   seed: Int = 1,  // each seed gives its own tune
 }
 
 Command is cli.Cli
+Outputs is cli.Cli { sound as "--sound FILE" }
 Example is cli.Cli { seed as "--seed N" }
 
-fn perform(song_path: Path?) {
+// An output was given a name that's needed for something else.
+data NameClash { message: Text }
+
+// Goes by what the file holds, which also protects a song that came in through standard input.
+fn protect_song(output: Path?, source: [u8], option: Str) {
+  path = output else return
+  existing = io.stat(path) else return
+  if existing.kind is :file and existing.size == source.size and io.read(path) == source {
+    fail NameClash { message: "{option} would overwrite the song" }
+  }
+}
+
+fn perform(song_path: Path?, sound_path: Path?) {
   input = io.reader_or_stdin(song_path)
-  night = performance.perform(notation.read_song(input.read_all()))
+  source = input.read_all()
+  night = performance.perform(notation.read_song(source))
+  protect_song(sound_path, source, "--sound")
+  if sound_path is some(path) {
+    recording = Recording(night)
+    io.save_with(path, add => recording.write(add))
+  }
+
   io.write_stdout(report.write(night))
 }
 
 fn run(command: Command) {
   match command {
-    :perform(song) => perform(song.path())
+    :perform(song, outputs) => perform(song.path(), outputs.sound?.path())
     :example(options) => io.write_stdout(example.compose(options.seed))
     :signs => io.write_stdout(signs.legend())
   }
@@ -45,6 +71,8 @@ fn main() -> u8 {
   run(command) catch e {
     return match e {
       Mistake(mistake) => complain(1, "line {mistake.line_number}: {mistake.message}")
+      TooLong(_) => complain(1, "the song is too long for a WAV file, which holds about 6 hours")
+      NameClash(clash) => complain(2, clash.message)
       io.Error(problem) => complain(2, "{problem}")
     }
   }

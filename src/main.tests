@@ -1,5 +1,5 @@
 // These tests run the real main on a simulated machine.
-import server/scenarios { CommandResult, run_command }
+import server/scenarios { CommandResult, read_file, read_file_bytes, run_command }
 
 const scale = "title: Scale\ntempo: 120\nC | C [? C D E | F G A ] B C'\n"
 
@@ -60,5 +60,17 @@ test "the example can be piped into perform" with scenarios {
     expect printed.contains("seed: -7\n")
     expect run_command("perform -", input: printed).stdout
       .ends_with("Notes due: 42. Notes sung: 42.\n")
+  })
+}
+
+test "--sound saves a WAV file, but never over the song" with scenarios {
+  with_tool(() => {
+    expect run_command("perform song --sound out.wav") == run_command("perform song")
+    expect read_file_bytes("out.wav")?.size == 44 + 4 * (220_500 + 66_150)
+
+    refusal = CommandResult { exit_code: 2, stderr: "broccoli: --sound would overwrite the song\n" }
+    expect run_command("perform song --sound ./song") == refusal
+    expect run_command("perform - --sound song", input: scale) == refusal
+    expect read_file("song") == scale
   })
 }
