@@ -11,7 +11,7 @@ test "every seed gives a song that he has to finish after the curtain" (seed: In
 test "hardly a beat of the example clashes" {
   night = staged(compose(each(0..100)))
   chorus = harmony.pitch_by_tick(night.song.notes, night.song.curtain)
-  broccoli = harmony.pitch_by_tick(night.entrances.flat_map(each => each.notes), night.song.curtain)
+  broccoli = harmony.pitch_by_tick(night.his_notes(), night.song.curtain)
   var together = 0, clashes = 0
   for tick in 0..night.song.curtain by 2 {
     if chorus[tick] is some(theirs) and broccoli[tick] is some(his) {

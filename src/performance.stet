@@ -22,6 +22,8 @@ pub fn Performance.end(self) -> Int {
   if @entrances.last() is some(last) { max(@song.curtain, last.end()) } else { @song.curtain }
 }
 
+pub fn Performance.his_notes(self) -> List<Note> { @entrances.flat_map(entrance => entrance.notes) }
+
 fn enter(cue: Cue, late: Lateness) -> Entrance {
   notes = cue.notes.map(note => Note { ..note, start: note.start + late * ticks_per_beat })
   Entrance { cue, late, notes }

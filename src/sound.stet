@@ -31,11 +31,10 @@ pub type Recording { frames: FrameCount, chorus: Part, broccoli: Part }
 
 pub fn Recording.new(night: Performance) -> Recording {
   tempo = night.song.tempo
-  his_notes = night.entrances.flat_map(entrance => entrance.notes)
   Recording {
     frames: FrameCount.of(measure.frame_of(night.end(), tempo) + tail_frames) else fail TooLong {},
     chorus: Part { tones: night.song.notes.map(note => tone.of(note, tempo)) },
-    broccoli: Part { tones: his_notes.map(note => tone.of(note, tempo)) },
+    broccoli: Part { tones: night.his_notes().map(note => tone.of(note, tempo)) },
   }
 }
 
