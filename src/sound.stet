@@ -1,14 +1,17 @@
 // Mixes a performance into a WAV file, a block at a time. Everyone is in the middle, apart from the
 // broccoli, who is some way to the right.
+import ./accompaniment
+import ./hall { Hall }
 import ./measure
 import ./performance { Performance }
+import ./piano
 import ./tone { Tone }
 import ./voices
 import ./wav { FrameCount }
 
 const block_frames = 16_384
 
-// The recording goes on this long after the last note.
+// The recording goes on this long after the last note, while the hall goes quiet.
 const tail_frames = measure.frames_per_second * 3 / 2
 
 const broccoli_left = 0.7
@@ -27,25 +30,36 @@ fn Part.heard_in(edit self, first: Int, end: Int) -> List<Tone> {
   copy waiting[..waiting.partition_point(each => each.start < end)]
 }
 
-pub type Recording { frames: FrameCount, chorus: Part, broccoli: Part }
+pub type Recording {
+  frames: FrameCount,
+  seed: Int,
+  piano: Part,
+  chorus: Part,
+  broccoli: Part,
+  hall: Hall,
+}
 
 pub fn Recording.new(night: Performance) -> Recording {
   tempo = night.song.tempo
   Recording {
     frames: FrameCount.of(measure.frame_of(night.end(), tempo) + tail_frames) else fail TooLong {},
+    seed: night.song.seed,
+    piano: Part { tones: accompaniment.arrange(night).map(strike => piano.tone_of(strike, tempo)) },
     chorus: Part { tones: night.song.notes.map(note => tone.of(note, tempo)) },
     broccoli: Part { tones: night.his_notes().map(note => tone.of(note, tempo)) },
+    hall: Hall(),
   }
 }
 
 fn Recording.mix(edit self, first: Int, end: Int) -> List<u8> {
   var middle = List.filled(end - first, 0.0), aside = List.filled(end - first, 0.0)
+  for struck in @piano.heard_in(first, end) { piano.add(struck, @seed, first, edit middle) }
   for sung in @chorus.heard_in(first, end) { voices.add_chorus(sung, first, edit middle) }
   for sung in @broccoli.heard_in(first, end) { voices.add_broccoli(sung, first, edit aside) }
 
   var bytes = List<u8>()
   for at, him in aside {
-    others = middle[at]
+    others = middle[at] + @hall.reflect(middle[at] + him)
     wav.put_frame(edit bytes, others + broccoli_left * him, others + broccoli_right * him)
   }
 

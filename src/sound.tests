@@ -31,6 +31,22 @@ test "he is heard for each of his notes and at no other time, even after the cur
   expect peak(him[16 * 5880..]) == 0
 }
 
+test "after the curtain he is alone, and the recording ends in silence" {
+  // The curtain falls after half a second, and he enters at 4.25 seconds.
+  frames = listen(staged("tempo: 240\n[@ C E ]"))
+  left = frames.map(frame => frame.0)
+  expect peak(left[..22_050]) > 3000
+  expect peak(left[110_000..187_000]) == 0
+  expect peak(left[187_000..]) > 1000
+  expect peak(left.last_items(100)) <= 1
+}
+
+test "nothing clips, even when everyone holds the same note" {
+  note = each("C,", "G,", "C", "A", "E'", "B'")
+  frames = listen(staged("tempo: 240\n[? {note} - - - {note} {note} ] {note} - -"))
+  expect peak(frames.map(frame => frame.1)) < 32_000
+}
+
 test "the same song sounds the same" {
   night = staged("tempo: 240\n[? C E ] G")
   expect listen(night) == listen(night)

@@ -1,10 +1,10 @@
 // One note as it's heard. An instrument can work out any stretch of a tone by itself, which lets a
 // song of any length be mixed a block at a time.
 import ./measure { frames_per_second }
-import ./song { Note, Pitch, Syllable, Tempo }
+import ./song { Note, Syllable, Tempo }
 
-// `start` and `length` are in frames.
-pub data Tone { start: Int, length: Int, pitch: Pitch, syllable: Syllable? }
+// `start` and `length` are in frames, and `pitch` is a MIDI note number.
+pub data Tone { start: Int, length: Int, pitch: Int, syllable: Syllable? }
 
 pub fn of(note: Note, tempo: Tempo) -> Tone {
   Tone {

@@ -85,10 +85,10 @@ data Singer {
 }
 
 const chorus = [
-  Singer { timbre: reedy, loudness: 0.052, attack: 0.04, waver_hertz: 5.3, waver_depth: 0.004 },
+  Singer { timbre: reedy, loudness: 0.066, attack: 0.04, waver_hertz: 5.3, waver_depth: 0.004 },
   Singer {
     timbre: reedy,
-    loudness: 0.032,
+    loudness: 0.04,
     attack: 0.07,
     cents: 8.0,
     waver_hertz: 6.1,
@@ -96,14 +96,14 @@ const chorus = [
   },
   Singer {
     timbre: reedy,
-    loudness: 0.032,
+    loudness: 0.04,
     attack: 0.09,
     cents: -9.0,
     waver_hertz: 4.6,
     waver_depth: 0.005,
   },
   // The teacher helps, an octave down.
-  Singer { timbre: reedy, loudness: 0.022, attack: 0.06, semitones: -12, waver_depth: 0.004 },
+  Singer { timbre: reedy, loudness: 0.027, attack: 0.06, semitones: -12, waver_depth: 0.004 },
 ]
 
 const broccoli = Singer { timbre: pure, loudness: 0.085, attack: 0.025 }
