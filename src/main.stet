@@ -6,6 +6,7 @@ import ./example
 import ./notation { Mistake }
 import ./performance
 import ./report
+import ./score
 import ./signs
 import ./sound { Recording, TooLong }
 
@@ -17,6 +18,7 @@ type Command =
   | signs             // list what can detain him, and for how long
 
 data Outputs {
+  score: cli.File?,  // save the score, as SVG
   sound: cli.File?,  // save the sound, as WAV
 }
 
@@ -25,7 +27,7 @@ data Example {
 }
 
 Command is cli.Cli
-Outputs is cli.Cli { sound as "--sound FILE" }
+Outputs is cli.Cli { score as "--score FILE", sound as "--sound FILE" }
 Example is cli.Cli { seed as "--seed N" }
 
 // An output was given a name that's needed for something else.
@@ -40,12 +42,19 @@ fn protect_song(output: Path?, source: [u8], option: Str) {
   }
 }
 
-fn perform(song_path: Path?, sound_path: Path?) {
+fn perform(song_path: Path?, score_path: Path?, sound_path: Path?) {
   input = io.reader_or_stdin(song_path)
   source = input.read_all()
   night = performance.perform(notation.read_song(source))
+  protect_song(score_path, source, "--score")
   protect_song(sound_path, source, "--sound")
+  if score_path is some(path) { io.save(path, score.draw(night)) }
   if sound_path is some(path) {
+    // Two names can only be compared once the file exists.
+    if score_path is some(other) and io.is_same_file(path, other) {
+      fail NameClash { message: "--sound would overwrite the score" }
+    }
+
     recording = Recording(night)
     io.save_with(path, add => recording.write(add))
   }
@@ -55,7 +64,7 @@ fn perform(song_path: Path?, sound_path: Path?) {
 
 fn run(command: Command) {
   match command {
-    :perform(song, outputs) => perform(song.path(), outputs.sound?.path())
+    :perform(song, outputs) => perform(song.path(), outputs.score?.path(), outputs.sound?.path())
     :example(options) => io.write_stdout(example.compose(options.seed))
     :signs => io.write_stdout(signs.legend())
   }

@@ -74,3 +74,14 @@ test "--sound saves a WAV file, but never over the song" with scenarios {
     expect read_file("song") == scale
   })
 }
+
+test "--score saves an SVG file, and nothing overwrites it or the song" with scenarios {
+  with_tool(() => {
+    expect run_command("perform song --score song")
+      == CommandResult { exit_code: 2, stderr: "broccoli: --score would overwrite the song\n" }
+    expect run_command("perform song --score out --sound ./out")
+      == CommandResult { exit_code: 2, stderr: "broccoli: --sound would overwrite the score\n" }
+    expect read_file("song") == scale
+    expect read_file("out")?.starts_with("<svg ") == true
+  })
+}

@@ -1,4 +1,4 @@
-// Turns ticks into time.
+// Turns ticks into time in the sound, and into distance on the score.
 import ./song { Tempo, ticks_per_beat }
 
 pub const frames_per_second = 44_100
@@ -11,6 +11,12 @@ pub fn frames_per_tick(tempo: Tempo) -> Int {
 
 // The frame of the sound at which a tick begins.
 pub fn frame_of(tick: Int, tempo: Tempo) -> Int { tick * frames_per_tick(tempo) }
+
+const first_x = 190
+const units_per_tick = 44
+
+// How far across the score a tick is drawn.
+pub fn x_of(tick: Int) -> Int { first_x + tick * units_per_tick }
 
 // Says how long some whole beats last, as in "3 beats (1.50 s)".
 pub fn describe(ticks: Int, tempo: Tempo) -> Text {

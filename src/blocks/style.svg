@@ -1,0 +1,15 @@
+<style>
+  svg { color: #201a16 }
+  text { font-family: "Iowan Old Style", "Palatino Linotype", Georgia, "Liberation Serif", serif; fill: currentColor }
+  .ink { fill: #201a16 }
+  .paper { fill: #f0e4c8 }
+  .red { fill: #c4482c }
+  .ochre { fill: #dfa63e }
+  .plum { fill: #643552 }
+  .carved { stroke: #201a16; stroke-width: 3; stroke-linejoin: round }
+  .line { fill: none; stroke: #201a16; stroke-linecap: round; stroke-linejoin: round }
+  .vein { fill: none; stroke: #f0e4c8; stroke-width: 1.3; stroke-linecap: round }
+  .title { font-size: 46px; font-weight: bold; letter-spacing: 4px }
+  .remark { font-size: 20px; font-style: italic }
+  .word { font-size: 19px; text-anchor: middle }
+</style>

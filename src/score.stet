@@ -1,0 +1,56 @@
+// The score, as one long woodblock print. It's never broken into rows, so that a distance across it
+// always stands for the same time.
+import markup
+import random
+import ./measure { x_of }
+import ./performance { Performance }
+import ./procession
+import ./song { ticks_per_beat }
+
+const style: Html = embed "blocks/style.svg"
+const chorus_blocks: Html = embed "blocks/chorus.svg"
+
+const margin = 36
+
+// A tile of slivers, where the grain of the wood took no ink.
+fn grain(seed: Int) -> Html {
+  var rng = random.new(seed), path = ""
+  for _ in 0..260 {
+    length = rng.between(6, 90)
+    (x, y) = (rng.below(997 - length), rng.between(2, 430))
+    path.add("M{x},{y} q{length / 2},{-rng.between(1, 2)} {length},0 Z")
+  }
+
+  """
+    <pattern id="grain" width="997" height="433" patternUnits="userSpaceOnUse">
+    <path class="paper" opacity="0.5" d="{path}"></path></pattern>
+
+    """
+}
+
+pub fn draw(night: Performance) -> Text {
+  written = night.song
+  beat = x_of(ticks_per_beat) - x_of(0)
+  scale =
+    "A round, as it turned out. This distance is {measure.describe(ticks_per_beat, written.tempo)}:"
+  title_end = 100 + 46 * written.title.char_count()
+  right = max(max(x_of(night.end()) + 90, procession.curtain_x(written) + 600), title_end)
+  bottom = procession.bottom
+  (width, height) = (right + margin, bottom + margin)
+  page: Html = """
+    <svg xmlns="http://www.w3.org/2000/svg" width="{width}" height="{height}" viewBox="0 0 {width} {height}">
+    <title>{written.title}</title>
+    {style}<defs>
+    {chorus_blocks}{grain(written.seed)}</defs>
+    <rect class="paper" width="{width}" height="{height}"></rect>
+    <text class="title" x="66" y="94">{written.title}</text>
+    <text class="remark" x="566" y="124" text-anchor="end">{scale}</text>
+    <path class="line" stroke-width="2" d="M578,112 v12 v-6 h{beat} v-6 v12"></path>
+    {procession.draw(written, margin, right)}
+    <rect class="line" stroke-width="8" x="{margin}" y="{margin}" width="{right - margin}" height="{bottom - margin}"></rect>
+    <rect fill="url(#grain)" width="{width}" height="{height}"></rect>
+    </svg>
+
+    """
+  page.xml()
+}

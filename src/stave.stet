@@ -1,0 +1,81 @@
+// Draws notes on a stave, each at its own time. A tail shows how long a note lasts, and a sharp or
+// a flat is written at every note that has one.
+import markup
+import ./measure { x_of }
+import ./song { Note, Spelling, ticks_per_beat }
+
+// From a line to the next space.
+const step = 6
+
+// A stave is known by the y of its bottom line, which is E above middle C.
+pub data Stave { bottom: Int }
+
+fn steps_above_bottom(spelling: Spelling) -> Int { 7 * spelling.octave + Int(spelling.letter) - 2 }
+
+pub fn Stave.y_of(self, spelling: Spelling) -> Int { @bottom - step * steps_above_bottom(spelling) }
+
+// Draws the five lines and the clef, from `left` to `right`.
+pub fn Stave.lines(self, left: Int, right: Int) -> Html {
+  path = List.filled_by(5, line => "M{left},{@bottom - 2 * step * line} H{right}").join(" ")
+  """
+    <path class="line" stroke-width="1.2" d="{path}"></path>
+    <use href="#clef" x="{left + 28}" y="{@bottom}"></use>
+
+    """
+}
+
+// A bar line stands a little before its tick, to clear the note that's there.
+pub fn Stave.bar_line(self, tick: Int) -> Html {
+  "<path class='line' stroke-width='2' d='M{x_of(tick) - 30},{@bottom} v{-8 * step}'></path>\n"
+}
+
+fn ledger_lines(height: Int) -> Text {
+  var path = ""
+  for line in -10..=12 by 2 {
+    if height <= line < 0 or 8 < line <= height { path.add("M-14,{step * (height - line)} h28") }
+  }
+
+  path
+}
+
+// Draws the note in the current color, with a stem that ends at `stem_end`.
+pub fn Stave.note(self, note: Note, stem_end: Int) -> Html {
+  y = @y_of(note.spelling)
+  tail = x_of(note.end()) - x_of(note.start) - 16
+  accidental: Html = match note.spelling.accidental {
+    :flat => "<use href='#flat'></use>"
+    :natural => ""
+    :sharp => "<use href='#sharp'></use>"
+  }
+
+  hollow: Html = if note.length >= 2 * ticks_per_beat {
+    "<ellipse class='paper' rx='5.5' ry='3' transform='rotate(-32)'></ellipse>"
+  } else {
+    ""
+  }
+
+  strokes = "M-8,2 V{stem_end - y} {ledger_lines(steps_above_bottom(note.spelling))}"
+  """
+    <g class="note" transform="translate({x_of(note.start)},{y})" fill="currentColor">
+    <path stroke="currentColor" stroke-width="2.4" d="{strokes}"></path>
+    <path opacity="0.45" d="M4,-4 L{tail},0 L4,4Z"></path>
+    <ellipse rx="9.5" ry="6.5" transform="rotate(-20)"></ellipse>{hollow}{accidental}</g>
+
+    """
+}
+
+// Writes the note's syllable, if it has one, with its baseline at `y`.
+pub fn word(note: Note, y: Int) -> Html {
+  syllable = note.syllable else return ""
+  hyphen = if syllable.ends_word { "" } else { "-" }
+  "<text class='word' x='{x_of(note.start)}' y='{y}'>{syllable.text}{hyphen}</text>\n"
+}
+
+test "notes stand where a musician expects them" {
+  stave = Stave { bottom: 100 }
+  expect stave.y_of(Spelling { letter: :e }) == 100
+  expect stave.y_of(Spelling { letter: :f, accidental: :sharp, octave: 1 }) == 100 - 8 * step
+  expect ledger_lines(steps_above_bottom(Spelling { letter: :c })) == "M-14,0 h28"
+  expect ledger_lines(steps_above_bottom(Spelling { letter: :d })) == ""
+  expect ledger_lines(steps_above_bottom(Spelling { letter: :b, octave: 1 })) == "M-14,6 h28"
+}
