@@ -6,9 +6,11 @@ import ./measure { x_of }
 import ./performance { Performance }
 import ./procession
 import ./song { ticks_per_beat }
+import ./stage
 
 const style: Html = embed "blocks/style.svg"
 const chorus_blocks: Html = embed "blocks/chorus.svg"
+const stage_blocks: Html = embed "blocks/stage.svg"
 
 const margin = 36
 
@@ -35,18 +37,18 @@ pub fn draw(night: Performance) -> Text {
     "A round, as it turned out. This distance is {measure.describe(ticks_per_beat, written.tempo)}:"
   title_end = 100 + 46 * written.title.char_count()
   right = max(max(x_of(night.end()) + 90, procession.curtain_x(written) + 600), title_end)
-  bottom = procession.bottom
+  (dark_stage, bottom) = stage.draw(night, procession.bottom, margin, right)
   (width, height) = (right + margin, bottom + margin)
   page: Html = """
     <svg xmlns="http://www.w3.org/2000/svg" width="{width}" height="{height}" viewBox="0 0 {width} {height}">
     <title>{written.title}</title>
     {style}<defs>
-    {chorus_blocks}{grain(written.seed)}</defs>
+    {chorus_blocks}{stage_blocks}{grain(written.seed)}</defs>
     <rect class="paper" width="{width}" height="{height}"></rect>
     <text class="title" x="66" y="94">{written.title}</text>
     <text class="remark" x="566" y="124" text-anchor="end">{scale}</text>
     <path class="line" stroke-width="2" d="M578,112 v12 v-6 h{beat} v-6 v12"></path>
-    {procession.draw(written, margin, right)}
+    {procession.draw(written, margin, right)}{dark_stage}
     <rect class="line" stroke-width="8" x="{margin}" y="{margin}" width="{right - margin}" height="{bottom - margin}"></rect>
     <rect fill="url(#grain)" width="{width}" height="{height}"></rect>
     </svg>

@@ -12,4 +12,6 @@
   .title { font-size: 46px; font-weight: bold; letter-spacing: 4px }
   .remark { font-size: 20px; font-style: italic }
   .word { font-size: 19px; text-anchor: middle }
+  .ruler { fill: none; stroke: #f0e4c8; stroke-width: 2 }
+  .delay { font-size: 17px; font-style: italic; text-anchor: middle; fill: #f0e4c8 }
 </style>
