@@ -24,15 +24,11 @@ const verse = [
   },
   Line {
     words: "Sun and rain and frost and dew,",
-    tunes: ["F' E' F' C' | D' C' A -", "D E F A | Bb G C' -", "D' C' A -F | Bb G A -"],
+    tunes: ["[# F' E' F' C' | D' C' A -", "[# D E F A | Bb G C' -", "[# D' C' A -F | Bb G A -"],
   },
   Line {
     words: "Each ar-rives when it is due.",
-    tunes: [
-      "[# Bb C' F' A | Bb G C' - ]",
-      "[# F G A C' | D' E' F' - ]",
-      "[# D' C' C' -A | Bb C' C' - ]",
-    ],
+    tunes: ["Bb C' F' A | Bb G C' - ]", "F G A C' | D' E' F' - ]", "D' C' C' -A | Bb C' C' - ]"],
   },
   Line {
     words: "Now we bow, our song is done,",

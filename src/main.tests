@@ -59,7 +59,7 @@ test "the example can be piped into perform" with scenarios {
     printed = run_command("example --seed -7").stdout
     expect printed.contains("seed: -7\n")
     expect run_command("perform -", input: printed).stdout
-      .ends_with("Notes due: 42. Notes sung: 42.\n")
+      .ends_with("Notes due: 49. Notes sung: 49.\n")
   })
 }
 
