@@ -2,6 +2,8 @@
 // always stands for the same time.
 import markup
 import random
+import ./captions
+import ./footer
 import ./measure { x_of }
 import ./performance { Performance }
 import ./procession
@@ -13,6 +15,7 @@ const chorus_blocks: Html = embed "blocks/chorus.svg"
 const stage_blocks: Html = embed "blocks/stage.svg"
 
 const margin = 36
+const placard_width = 600
 
 // A tile of slivers, where the grain of the wood took no ink.
 fn grain(seed: Int) -> Html {
@@ -30,14 +33,29 @@ fn grain(seed: Int) -> Html {
     """
 }
 
+// The last caption is pinned to the curtain.
+fn placard(night: Performance) -> Html {
+  """
+    <g transform="translate({procession.curtain_x(night.song) + 40},280)">
+    <rect class="paper carved" width="{placard_width}" height="72" filter="url(#cut)"></rect>
+    <rect class="line" x="7" y="7" width="{placard_width - 14}" height="58"></rect>
+    <text class="remark" x="{placard_width / 2}" y="43" text-anchor="middle">{captions.for_ending(night)}</text></g>
+
+    """
+}
+
 pub fn draw(night: Performance) -> Text {
   written = night.song
   beat = x_of(ticks_per_beat) - x_of(0)
-  scale =
-    "A round, as it turned out. This distance is {measure.describe(ticks_per_beat, written.tempo)}:"
+  beat_time = measure.describe(ticks_per_beat, written.tempo)
   title_end = 100 + 46 * written.title.char_count()
-  right = max(max(x_of(night.end()) + 90, procession.curtain_x(written) + 600), title_end)
-  (dark_stage, bottom) = stage.draw(night, procession.bottom, margin, right)
+  right = max(
+    max(x_of(night.end()) + 90, procession.curtain_x(written) + placard_width + 80),
+    max(title_end, footer.right_end(night)),
+  )
+
+  (dark_stage, stage_bottom) = stage.draw(night, procession.bottom, margin, right)
+  (foot, bottom) = footer.draw(night, stage_bottom, margin, right)
   (width, height) = (right + margin, bottom + margin)
   page: Html = """
     <svg xmlns="http://www.w3.org/2000/svg" width="{width}" height="{height}" viewBox="0 0 {width} {height}">
@@ -45,10 +63,10 @@ pub fn draw(night: Performance) -> Text {
     {style}<defs>
     {chorus_blocks}{stage_blocks}{grain(written.seed)}</defs>
     <rect class="paper" width="{width}" height="{height}"></rect>
-    <text class="title" x="66" y="94">{written.title}</text>
-    <text class="remark" x="566" y="124" text-anchor="end">{scale}</text>
-    <path class="line" stroke-width="2" d="M578,112 v12 v-6 h{beat} v-6 v12"></path>
-    {procession.draw(written, margin, right)}{dark_stage}
+    <text class="title" x="66" y="91">{written.title}</text>
+    <text class="remark" x="{80 + beat}" y="124">is {beat_time}, for the punctual and for the Broccoli alike.</text>
+    <path class="line" stroke-width="2" d="M68,112 v12 v-6 h{beat} v-6 v12"></path>
+    {procession.draw(written, margin, right)}{placard(night)}{dark_stage}{foot}
     <rect class="line" stroke-width="8" x="{margin}" y="{margin}" width="{right - margin}" height="{bottom - margin}"></rect>
     <rect fill="url(#grain)" width="{width}" height="{height}"></rect>
     </svg>

@@ -36,6 +36,26 @@ test "his excuse stands between him and the light, if there's room" {
   expect places(draw(staged("[? C ]")), "detained").is_empty()
 }
 
+test "his stave has every note, on the paper even after the curtain" {
+  picture = draw(staged("C [@ D EF ]\nwords: a late sprout-ing"))
+  (_, some(his)) = picture.cut_text("id=\"his-line\"") else panic("he has a stave")
+  expect his.count("class=\"note\"") == 3
+  for x in [1774, 1862, 1906] {
+    expect his.contains("class=\"note\" transform=\"translate({x},")
+  }
+
+  expect his.contains(">late<") and his.contains(">sprout-<") and his.contains(">ing<")
+  expect picture.contains("viewBox=\"0 0 2076 ")
+}
+
+test "the captions are printed" {
+  night = staged("[# C ] [# D ]")
+  picture = draw(night)
+  expect picture.contains(">Cue 2: stuck in the door<")
+  expect captions.for_entrances(night).all(text => picture.contains(text))
+  expect picture.contains("The curtain has fallen. The Broccoli begins.")
+}
+
 test "every sign has a block" {
   sign = each(Sign.all)
   expect stage_blocks.text().contains("id=\"detained-{sign.name}\"")

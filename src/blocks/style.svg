@@ -14,4 +14,6 @@
   .word { font-size: 19px; text-anchor: middle }
   .ruler { fill: none; stroke: #f0e4c8; stroke-width: 2 }
   .delay { font-size: 17px; font-style: italic; text-anchor: middle; fill: #f0e4c8 }
+  .heading { font-size: 15px; font-weight: bold; letter-spacing: 1px; text-transform: uppercase }
+  .mark { font-size: 34px; font-weight: bold; text-anchor: middle; fill: #f0e4c8 }
 </style>
