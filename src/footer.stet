@@ -50,7 +50,8 @@ pub fn draw(night: Performance, top: Int, left: Int, right: Int) -> (Html, Int) 
   his_stave = Stave { bottom: top + stave_bottom }
   var notes = List<Html>(), labels = List<Html>()
   for note in night.his_notes() {
-    notes.push(his_stave.note(note, his_stave.y_of(note.spelling) + 30))
+    stem_end = min(his_stave.y_of(note.spelling) + 30, top + words_baseline - 18)
+    notes.push(his_stave.note(note, stem_end))
     notes.push(stave.word(note, top + words_baseline))
   }
 
