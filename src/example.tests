@@ -1,5 +1,6 @@
 import ./harmony
 import ./helpers { staged }
+import ./signs { Sign }
 
 test "every seed gives a song that he has to finish after the curtain" (seed: Int) {
   night = staged(compose(seed))
@@ -26,4 +27,10 @@ test "hardly a beat of the example clashes" {
 test "seeds give different tunes" {
   tunes = [1, 2, 3, 4, 5].map(seed => staged(compose(seed)).song.notes)
   expect tunes.all(tune => tunes.count(other => other == tune) == 1)
+}
+
+const lament: Str = embed "../songs/lament.song"
+
+test "the lament uses every sign" {
+  expect staged(lament).entrances.map(entrance => entrance.cue.sign) == Sign.all[..]
 }
