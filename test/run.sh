@@ -3,3 +3,27 @@
 set -eu
 
 "$PROGRAM" signs | grep -q 'stuck in the door'
+
+# The same song gives the same files, and a second run replaces the first run's.
+"$PROGRAM" example > harvest.song
+"$PROGRAM" perform harvest.song --score a.svg --sound a.wav > report
+grep -q 'Notes due: 49. Notes sung: 49.' report
+cksum a.svg a.wav > first
+"$PROGRAM" perform - --score a.svg --sound a.wav < harvest.song | cmp - report
+cksum a.svg a.wav | cmp - first
+
+# The song is safe under any name.
+ln -s harvest.song link
+code=0
+"$PROGRAM" perform - --sound link < harvest.song 2> err || code=$?
+test "$code" = 2
+"$PROGRAM" example | cmp - harvest.song
+
+# A very long song has a score, and is refused a sound that no WAV file could hold.
+yes '[~ C D EF G ] [# A - . B ] C C C C' | head -n 5000 > long.song
+"$PROGRAM" perform long.song --score long.svg | grep -q 'Notes due: 35000. Notes sung: 35000.'
+code=0
+"$PROGRAM" perform long.song --sound long.wav 2> err || code=$?
+test "$code" = 1
+grep -q 'too long for a WAV file' err
+test ! -e long.wav
