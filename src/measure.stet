@@ -18,6 +18,15 @@ const units_per_tick = 44
 // How far across the score a tick is drawn.
 pub fn x_of(tick: Int) -> Int { first_x + tick * units_per_tick }
 
+// Anywhere in a song, a distance on the score stands for the same time in the sound, exactly.
+pub proof fn distance_matches_delay(cue: u32, entrance: u32, tempo: Tempo) {
+  claim (x_of(entrance) - x_of(cue)) * frames_per_tick(tempo)
+    == (frame_of(entrance, tempo) - frame_of(cue, tempo)) * units_per_tick
+  claim if cue < entrance {
+    x_of(cue) < x_of(entrance) and frame_of(cue, tempo) < frame_of(entrance, tempo)
+  }
+}
+
 // Says how long some whole beats last, as in "3 beats (1.50 s)".
 pub fn describe(ticks: Int, tempo: Tempo) -> Text {
   seconds = F64(frame_of(ticks, tempo)) / F64(frames_per_second)

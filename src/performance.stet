@@ -19,17 +19,40 @@ pub data Performance { song: Song, entrances: List<Entrance> }
 
 // The tick at which everyone has finished, including him.
 pub fn Performance.end(self) -> Int {
-  if @entrances.last() is some(last) { max(@song.curtain, last.end()) } else { @song.curtain }
+  claim result >= @song.curtain
+  claim every entrance in @entrances { entrance.cue.end + entrance.late * ticks_per_beat <= result }
+
+  var end = @song.curtain
+  for entrance in @entrances { end = max(end, entrance.end()) }
+  end
 }
 
 pub fn Performance.his_notes(self) -> List<Note> { @entrances.flat_map(entrance => entrance.notes) }
 
+// He sings every note of the cue, as it's written, and each is as late as the first.
+spec fn is_whole(cue: Cue, entrance: Entrance) -> Bool {
+  entrance.notes.size == cue.notes.size and every i in 0..cue.notes.size {
+    entrance.notes[i].start == cue.notes[i].start + entrance.late * ticks_per_beat
+      and entrance.notes[i].length == cue.notes[i].length
+      and entrance.notes[i].spelling == cue.notes[i].spelling
+      and entrance.notes[i].syllable == cue.notes[i].syllable
+  }
+}
+
 fn enter(cue: Cue, late: Lateness) -> Entrance {
+  claim result.cue == cue and result.late == late and is_whole(cue, result)
+
   notes = cue.notes.map(note => Note { ..note, start: note.start + late * ticks_per_beat })
   Entrance { cue, late, notes }
 }
 
 fn slots_for(written: Song) -> List<Slot> {
+  claim result.size == written.cues.size
+  claim every i in 0..result.size { result[i].sign == written.cues[i].sign }
+  claim every i in 1..result.size {
+    written.cues[i - 1].end + result[i].gap * ticks_per_beat <= written.cues[i].start
+  }
+
   chorus = harmony.pitch_by_tick(written.notes, written.curtain)
   var slots = List<Slot>()
   for index, cue in written.cues {
@@ -39,7 +62,8 @@ fn slots_for(written: Song) -> List<Slot> {
     }
 
     last_end = if index == 0 { 0 } else { written.cues[index - 1].end }
-    slots.push(Slot { sign: cue.sign, gap: (cue.start - last_end) / ticks_per_beat, merits })
+    gap = (cue.start - last_end).floor_div(ticks_per_beat)
+    slots.push(Slot { sign: cue.sign, gap, merits })
   }
 
   slots
@@ -55,6 +79,27 @@ fn too_soon(cue: Cue, free_after: Int) -> Mistake {
 }
 
 pub fn perform(written: Song) -> Performance {
+  claim if succeeds {
+    result.song == written and result.entrances.size == written.cues.size
+  }
+
+  // He is never on time, he keeps to his sign, and he never drops a note.
+  claim if succeeds {
+    every i, entrance in result.entrances {
+      entrance.cue == written.cues[i]
+        and 0 < entrance.cue.sign.earliest <= entrance.late <= entrance.cue.sign.latest
+        and is_whole(written.cues[i], entrance)
+    }
+  }
+
+  // He finishes each line before he begins the next.
+  claim if succeeds {
+    every i in 1..written.cues.size {
+      written.cues[i - 1].end + result.entrances[i - 1].late * ticks_per_beat
+        <= written.cues[i].start + result.entrances[i].late * ticks_per_beat
+    }
+  }
+
   plan = schedule.choose(slots_for(written)) catch StillSinging(clash) {
     fail too_soon(written.cues[clash.cue_index], clash.free_after)
   }
