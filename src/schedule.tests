@@ -1,5 +1,3 @@
-import arrays
-
 fn slot(sign: Sign, gap: Size, favorites: [(Int, Int)] = []) -> Slot {
   var merits: ByLateness = [0; max_lateness + 1]
   for (late, merit) in favorites { merits[late] = merit }
@@ -49,8 +47,9 @@ fn sum_of_merits(slots: [Slot], plan: [Int]) -> Int {
 type SmallGap = Int where 0 <= it <= 20
 
 test "matches trying every plan" (drawn: List<(Sign, SmallGap, [i8; 25])>) {
-  slots = drawn.first_items(4)
-    .map(((sign, gap, merits)) => Slot { sign, gap, merits: arrays.map(merits, each => Int(each)) })
+  slots = drawn.first_items(4).map(
+    ((sign, gap, merits)) => slot(sign, gap, List.filled_by(25, late => (late, Int(merits[late]))))
+  )
   plans = every_plan(slots)
   if plans.is_empty() {
     expect choose(slots) fails StillSinging { .. }
