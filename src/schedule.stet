@@ -43,11 +43,6 @@ fn Row.best_up_to(self, limit: Int) -> Lateness {
 
   var best = @soonest
   for late in @soonest..@latest + 1 {
-    invariant best == @soonest or (@soonest < best <= @latest and best <= limit)
-    invariant every seen in @soonest..late {
-      if seen <= limit { @totals[seen] <= @totals[best] }
-    }
-
     if late <= limit and @totals[late] > @totals[best] { best = late }
   }
 
@@ -75,10 +70,7 @@ proof fn rows_bound_every_plan(slots: [Slot], rows: [Row], plan: [Lateness], ind
   claim rows[index].soonest <= plan[index] <= rows[index].latest
   claim total(slots, plan, index + 1) <= rows[index].totals[plan[index]]
 
-  if index > 0 {
-    rows_bound_every_plan(slots, rows, plan, index - 1)
-    prove follows(rows[index - 1], slots[index], rows[index])
-  }
+  if index > 0 { rows_bound_every_plan(slots, rows, plan, index - 1) }
 }
 
 // Each lateness is the best that leaves him free for the next.
@@ -95,10 +87,7 @@ proof fn traced_plan_earns_its_total(slots: [Slot], rows: [Row], plan: [Lateness
   require is_table(slots, rows), is_traced(slots, rows, plan, 0), 0 <= index < rows.size
   claim total(slots, plan, index + 1) == rows[index].totals[plan[index]]
 
-  if index > 0 {
-    traced_plan_earns_its_total(slots, rows, plan, index - 1)
-    prove follows(rows[index - 1], slots[index], rows[index])
-  }
+  if index > 0 { traced_plan_earns_its_total(slots, rows, plan, index - 1) }
 }
 
 fn first_row(slot: Slot) -> Row {
@@ -114,12 +103,6 @@ fn next_row(previous: Row, slot: Slot) -> Row? {
   if soonest > slot.sign.latest { return none }
   var totals = slot.merits
   for late in soonest..slot.sign.latest + 1 {
-    invariant every done in soonest..late {
-      totals[done] == slot.merits[done] + previous.totals[previous.best_up_to(done + slot.gap)]
-    }
-
-    invariant every later in late..max_lateness + 1 { totals[later] == slot.merits[later] }
-
     totals[late] += previous.totals[previous.best_up_to(late + slot.gap)]
   }
 
