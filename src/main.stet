@@ -80,7 +80,7 @@ fn main() -> u8 {
   run(command) catch e {
     return match e {
       Mistake(mistake) => complain(1, "line {mistake.line_number}: {mistake.message}")
-      TooLong(_) => complain(1, "the song is too long for a WAV file, which holds about 6 hours")
+      TooLong(_) => complain(1, "the song is too long for a WAV file, which holds under 7 hours")
       NameClash(clash) => complain(2, clash.message)
       io.Error(problem) => complain(2, "{problem}")
     }
