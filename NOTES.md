@@ -17,3 +17,22 @@
 5. The distance from a spotlight to the green figure is exactly the delay that I hear.
 6. Every cue has a spotlight, and nobody is ever in it.
 7. The same song always gives the same score and sound, and making them never overwrites my song.
+
+## Other rules
+- He is late by whole beats, and sings at the written pitch.
+- Harmony is rated against the chorus, half a beat at a time. Thirds and sixths rate highest, then
+  fifths, fourths and unisons. Singing alone is neutral, and seconds, sevenths and tritones count
+  against. The first half of a beat counts double. Of equally good entrances, he takes the soonest.
+- Rests at the end of his line are part of it, so he can't begin another line during them.
+- A note can't be held across either end of a cue. A song needs a note, but needn't have a cue.
+- The piano picks its chords to suit both voices, and stops at the curtain.
+- In the sound, he is to the right and everyone else is in the middle. The recording ends 1.5
+  seconds after the curtain or his last line, whichever is later.
+- A beat is 88 units on the score. In the sound, half a beat is rounded to whole frames, which
+  moves the tempo by less than one part in ten thousand.
+- If he enters exactly at a later cue, he is drawn in front of its spotlight, outside the light.
+- What detained him is drawn between the spotlight and him, unless every beat there is taken.
+- An output replaces an existing file, unless that file holds the song that's being performed.
+- The score is saved before the sound, and stays if the sound can't be saved.
+- A song that's too long for a WAV file, at about six and three quarter hours, can still have a
+  score and a report.
