@@ -31,6 +31,41 @@ test "he is heard for each of his notes and at no other time, even after the cur
   expect peak(him[16 * 5880..]) == 0
 }
 
+// The tone of a note without words, at 225 beats a minute, where a tick is 5,880 frames.
+fn tone_at(tick: Int, ticks: Int, pitch: Int) -> Tone {
+  Tone { start: 5880 * tick, length: 5880 * ticks, pitch, syllable: none }
+}
+
+// The times and pitches of the voices are worked out by hand, and the mix is made in one piece.
+test "every frame is the piano, the chorus and him, each on time, and the hall's echo" {
+  night = staged("tempo: 225\nC [~ DE . G - ] C")
+  expect night.entrances[0].late == 5
+  var middle = List.filled(20 * 5880 + 66_150, 0.0), aside = List.filled(middle.size, 0.0)
+  for strike in accompaniment.arrange(night) {
+    held = tone_at(strike.start, strike.length, strike.pitch)
+    piano.add(Tone { ..held, length: held.length + 11_025 }, 1, 0, edit middle)
+  }
+
+  for (tick, ticks, pitch) in [(0, 2, 60), (2, 1, 62), (3, 1, 64), (6, 4, 67), (10, 2, 60)] {
+    voices.add_chorus(tone_at(tick, ticks, pitch), 0, edit middle)
+  }
+
+  for (tick, ticks, pitch) in [(12, 1, 62), (13, 1, 64), (16, 4, 67)] {
+    voices.add_broccoli(tone_at(tick, ticks, pitch), 0, edit aside)
+  }
+
+  frames = listen(night)
+  expect frames.size == middle.size
+  var room = Hall()
+  for at, (left, right) in frames {
+    others = middle[at] + room.reflect(middle[at] + aside[at])
+
+    // A sample is rounded to the nearest whole number.
+    expect (F64(left) - 32_767.0 * (others + 0.7 * aside[at])).abs() < 0.51
+    expect (F64(right) - 32_767.0 * (others + 1.25 * aside[at])).abs() < 0.51
+  }
+}
+
 test "after the curtain he is alone, and the recording ends in silence" {
   // The curtain falls after half a second, and he enters at 4.25 seconds.
   frames = listen(staged("tempo: 240\n[@ C E ]"))

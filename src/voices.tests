@@ -13,6 +13,32 @@ test "he sounds from the start of a note to its end, and at no other time" {
   expect block.find_last_where(sample => sample != 0.0) == 44_199
 }
 
+test "the chorus sounds from the start of a note to its end, and at no other time" {
+  var block = List.filled(5200, 0.0)
+  add_chorus(Tone { start: 100, length: 5000, pitch: 69, syllable: none }, 0, edit block)
+  expect block.find_where(sample => sample != 0.0) == 101
+  expect block.find_last_where(sample => sample != 0.0) == 5099
+}
+
+// How much of a pitch there is in the samples.
+fn strength(samples: [F64], pitch: Int) -> F64 {
+  turn = tau * 440.0 * F64(2).pow(F64(pitch - 69) / 12.0) / 44_100.0
+  var x = 0.0, y = 0.0
+  for at, sample in samples {
+    x += sample * (turn * F64(at)).cos()
+    y += sample * (turn * F64(at)).sin()
+  }
+
+  x * x + y * y
+}
+
+test "the chorus sings the written pitch" {
+  pitch = each(47, 60, 69, 84)
+  var block = List.filled(11_025, 0.0)
+  add_chorus(Tone { start: 0, length: 11_025, pitch, syllable: none }, 0, edit block)
+  expect [-2, -1, 0, 1, 2].max_by(off => strength(block, pitch + off)) == 0
+}
+
 test "he is in tune, and steady" {
   // At 440 Hz, 22 cycles take exactly 2,205 frames.
   block = solo(69)

@@ -6,6 +6,7 @@ It reads only the two files that the built program, $PROGRAM, saves.
 import array
 import math
 import os
+import re
 import subprocess
 import wave
 from xml.etree import ElementTree
@@ -14,7 +15,7 @@ SVG = "{http://www.w3.org/2000/svg}"
 UNITS_PER_BEAT = 88
 RATE = 44100
 
-# He fades in from silence, so his first few frames round to nothing.
+# A singer fades in from silence, so the first few frames round to nothing.
 FADE_IN_FRAMES = 90
 
 
@@ -39,14 +40,17 @@ def his_notes(score):
     return notes
 
 
-def him_alone(path):
-    """Everyone else is in the middle, so the difference between the two sides is his voice."""
+def listen(path):
+    """Returns the left side, and him alone.
+
+    Everyone else is in the middle, so the difference between the two sides is his voice.
+    """
     with wave.open(path) as sound:
         assert (sound.getnchannels(), sound.getsampwidth(), sound.getframerate()) == (2, 2, RATE)
         samples = array.array("h", sound.readframes(sound.getnframes()))
         assert len(samples) == 2 * sound.getnframes()
     assert max(map(abs, samples)) < 32767, "the sound clips"
-    return [right - left for left, right in zip(samples[0::2], samples[1::2])]
+    return samples[0::2], [right - left for left, right in zip(samples[0::2], samples[1::2])]
 
 
 def strength(samples, pitch):
@@ -55,13 +59,49 @@ def strength(samples, pitch):
                    for at, sample in enumerate(samples)))
 
 
+def with_oo(song, number):
+    """Gives the syllable "oo" to the note with this number. The rest have none, and are sung to "ah"."""
+    lines, count = [], 0
+    for line in song.splitlines():
+        if ":" not in line:
+            notes = range(count, count + len(re.findall("[A-G]", line)))
+            count = notes.stop
+            if notes:
+                line += "\nwords: " + " ".join("oo" if each == number else "_" for each in notes)
+        if not line.startswith("words:"):
+            lines.append(line)
+    return "\n".join(lines)
+
+
+def first_difference(one, other, by_more_than=0):
+    return next(at for at, (a, b) in enumerate(zip(one, other)) if abs(a - b) > by_more_than)
+
+
+def onsets(song, numbers):
+    """Yields the frame at which the chorus is first heard to sing each note, and the one at which he is.
+
+    The piano covers the chorus, but takes no notice of the words. So if one note's vowel is changed,
+    the sound first differs where the chorus begins that note, and his voice where he does.
+    """
+    def perform(number):
+        run("perform", "-", "--sound", "vowel.wav", song=with_oo(song, number))
+        return listen("vowel.wav")
+
+    plain_left, plain_him = perform(None)
+    for number in numbers:
+        left, him = perform(number)
+        # Each side is rounded by itself, so the chorus can move their difference by 1.
+        yield first_difference(left, plain_left), first_difference(him, plain_him, by_more_than=1)
+
+
 def check(song, tempo):
     run("perform", "-", "--score", "score.svg", "--sound", "sound.wav", song=song)
     score = ElementTree.parse("score.svg").getroot()
-    him = him_alone("sound.wav")
+    _, him = listen("sound.wav")
     frames_per_beat = 2 * round(RATE * 30 / tempo)
-    first_note = next(g for g in score.iter(SVG + "g") if g.get("class") == "note")
-    origin = int(first_note.get("transform")[len("translate("):].split(",")[0])
+    chorus = [int(note.get("transform")[len("translate("):].split(",")[0])
+              for note in score.findall(SVG + "g[@class='note']")]
+    origin = chorus[0]
 
     def frame_at(x):
         frame, left_over = divmod((x - origin) * frames_per_beat, UNITS_PER_BEAT)
@@ -73,6 +113,11 @@ def check(song, tempo):
     assert not any(him[:frame_at(figures[0])]), "he is heard before he is seen"
     for light, figure in zip(lights, figures):
         assert figure > light and figure in [x for x, _ in notes]
+
+    # The delay that a listener hears runs from the chorus's note in the spotlight to his own.
+    for light, figure, (theirs, his) in zip(lights, figures, onsets(song, map(chorus.index, lights))):
+        assert 0 <= theirs - frame_at(light) < FADE_IN_FRAMES, f"the chorus is at {theirs} for {light}"
+        assert 0 <= his - frame_at(figure) < FADE_IN_FRAMES, f"he is at {his} for {figure}"
 
     for x, pitch in notes:
         start = frame_at(x)
