@@ -2,31 +2,98 @@
 import ./notation
 import ./performance { Performance }
 import ./signs { Sign }
+import ./song { Note }
 
 pub fn staged(text: Str) -> Performance { performance.perform(notation.read_song(text)) }
 
-pub table Beat | text: Str {
-  low          | "G,"
-  tonic        | "C"
-  second       | "D"
-  third        | "E"
-  sharp        | "F#"
-  high         | "C'"
-  long         | "G - -"
-  run          | "AB"
-  clipped      | "E."
+pub table Beat | text: Str | ticks: Int {
+  low          | "G,"      | 2
+  tonic        | "C"       | 2
+  second       | "D"       | 2
+  third        | "E"       | 2
+  sharp        | "F#"      | 2
+  flat         | "Bb"      | 2
+  high         | "C'"      | 2
+  long         | "G - -"   | 6
+  dotted       | "F -D'"   | 4
+  run          | "AB"      | 2
+  clipped      | "E."      | 2
+}
+
+// Each note as (start, length, pitch).
+fn Beat.notes(self) -> List<(Int, Int, Int)> {
+  match self {
+    :low => [(0, 2, 55)]
+    :tonic => [(0, 2, 60)]
+    :second => [(0, 2, 62)]
+    :third => [(0, 2, 64)]
+    :sharp => [(0, 2, 66)]
+    :flat => [(0, 2, 70)]
+    :high => [(0, 2, 72)]
+    :long => [(0, 6, 67)]
+    :dotted => [(0, 3, 65), (3, 1, 74)]
+    :run => [(0, 1, 69), (1, 1, 71)]
+    :clipped => [(0, 1, 64)]
+  }
 }
 
 pub data Phrase { sign: Sign?, first: Beat, more: List<Beat>, has_rest: Bool }
 
-// Writes out a song from generated phrases. It's always well formed, but its cues may clash.
+// Writes out a song from generated phrases. It's always well formed, but its cues may clash. Every
+// note has a word of its own.
 pub fn written_out(phrases: [Phrase]) -> Text {
-  var text = "C\n"
+  var text = "C\nwords: la0\n", note_count = 1
   for phrase in phrases {
-    beats = ([phrase.first] + phrase.more).map(beat => beat.text).join(" ")
-    line = if phrase.has_rest { "{beats} ." } else { beats }
+    beats = [phrase.first] + phrase.more
+    tune = beats.map(beat => beat.text).join(" ")
+    line = if phrase.has_rest { "{tune} ." } else { tune }
     text.add(if phrase.sign is some(sign) { "[{sign.mark} {line} ]\n" } else { "{line}\n" })
+    words = List.filled_by(beats.sum(beat => beat.notes().size), at => "la{note_count + at}")
+    text.add("words: {words.join(" ")}\n")
+    note_count += words.size
   }
 
   text
+}
+
+// A note in plain numbers, so that it can be compared with one that's read off the score.
+pub data PlainNote { start: Int, length: Int, pitch: Int, word: Text }
+
+pub data PlainCue { sign: Sign, start: Int, end: Int, line: List<PlainNote> }
+pub data PlainSong { notes: List<PlainNote>, cues: List<PlainCue>, curtain: Int }
+
+// What `written_out` means, worked out without any of the program's code.
+pub fn meaning_of(phrases: [Phrase]) -> PlainSong {
+  var notes: List<PlainNote> = [PlainNote { start: 0, length: 2, pitch: 60, word: "la0" }]
+  var cues = List<PlainCue>(), now = 2
+  for phrase in phrases {
+    (start, first_note) = (now, notes.size)
+    for beat in [phrase.first] + phrase.more {
+      for (offset, length, pitch) in beat.notes() {
+        notes.push(PlainNote { start: now + offset, length, pitch, word: "la{notes.size}" })
+      }
+
+      now += beat.ticks
+    }
+
+    if phrase.has_rest { now += 2 }
+    if phrase.sign is some(sign) {
+      cues.push(PlainCue { sign, start, end: now, line: copy notes[first_note..] })
+    }
+  }
+
+  PlainSong { notes, cues, curtain: now }
+}
+
+pub fn plainly(notes: [Note]) -> List<PlainNote> {
+  notes.map(note => PlainNote {
+    start: note.start,
+    length: note.length,
+    pitch: note.spelling.pitch(),
+    word: note.syllable?.text else "",
+  })
+}
+
+pub fn delayed(line: [PlainNote], beats: Int) -> List<PlainNote> {
+  line.map(note => PlainNote { ..note, start: note.start + 2 * beats })
 }

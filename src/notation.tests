@@ -1,3 +1,5 @@
+import ./helpers { Phrase, meaning_of, plainly, written_out }
+
 // Each note as (start, length, pitch).
 fn notes_of(text: Str) -> List<(Int, Int, Int)> {
   read_song(text).notes.map(note => (note.start, note.length, Int(note.spelling.pitch())))
@@ -63,6 +65,13 @@ test "a cue holds his line with its words, and may run over several lines" {
   expect tune.cues[0].notes == tune.notes[1..4]
   expect tune.cues[1].notes == tune.notes[4..]
   expect tune.cues[0].notes[2].syllable?.text == "d"
+}
+
+test "a song reads as it was meant, with each cue between its brackets" (phrases: List<Phrase>) {
+  (tune, meant) = (read_song(written_out(phrases)), meaning_of(phrases))
+  expect plainly(tune.notes) == meant.notes and tune.curtain == meant.curtain
+  expect tune.cues.map(cue => (cue.sign, cue.start, cue.end, plainly(cue.notes)))
+    == meant.cues.map(cue => (cue.sign, cue.start, cue.end, cue.line))
 }
 
 test "a mistake in a cue is named, with its line" {

@@ -1,4 +1,4 @@
-import ./helpers { Phrase, staged, written_out }
+import ./helpers { Phrase, PlainCue, PlainSong, delayed, meaning_of, plainly, staged, written_out }
 
 fn delays(text: Str) -> List<Int> { staged(text).entrances.map(entrance => Int(entrance.late)) }
 
@@ -53,4 +53,83 @@ test "in any song, he is late, complete and in one place at a time" (phrases: Li
       free_at = note.end()
     }
   }
+}
+
+test "a second cue is refused only if he can't reach it, and just the signs that fit are offered" {
+  (first, second, gap) = (each(Sign.all), each(Sign.all), each(0..=25))
+  before = "[{first.mark} C ] {". ".repeat(gap)}"
+  fitting = Sign.all.filter(sign => first.earliest <= gap + sign.latest)
+  night = staged("{before}[{second.mark} E ]") catch e {
+    expect not fitting.has(second)
+    expect e.message.ends_with(": " + fitting.map(sign => "[{sign.mark}").join(" "))
+    return
+  }
+
+  expect fitting.has(second) and night.entrances.size == 2
+}
+
+test "a long gap leaves him free to take the best entrance for both lines" {
+  // His C is a sixth from the chorus's A, and his A is a third from their F.
+  expect delays("[@ C ] {". ".repeat(23)}[? A ] F") == [24, 1]
+}
+
+// What an interval is worth, by its semitones within the octave.
+const worth = [1, -9, -5, 6, 6, 2, -7, 4, 6, 6, -5, -9]
+
+// The rating that NOTES.md describes, by setting each of his notes against each of theirs.
+fn rating(tune: PlainSong, cue: PlainCue, late: Int) -> Int {
+  var sum = 0
+  for his in delayed(cue.line, late) {
+    for theirs in tune.notes {
+      end = min(his.start + his.length, theirs.start + theirs.length)
+      for tick in max(his.start, theirs.start)..end {
+        sum += (2 - tick % 2) * worth[(his.pitch - theirs.pitch).abs() % 12]
+      }
+    }
+  }
+
+  sum
+}
+
+// Lists every way to sing the cues with one voice, soonest first, each with its total rating.
+fn every_way(tune: PlainSong) -> List<(List<Int>, Int)> {
+  var ways: List<(List<Int>, Int)> = [([], 0)]
+  for index, cue in tune.cues {
+    var longer = List<(List<Int>, Int)>()
+    for late in cue.sign.earliest..=cue.sign.latest {
+      earned = rating(tune, cue, late)
+      for (plan, total) in ways {
+        free_at = if index == 0 { 0 } else { tune.cues[index - 1].end + 2 * plan[index - 1] }
+        if free_at <= cue.start + 2 * late { longer.push((plan + [Int(late)], total + earned)) }
+      }
+    }
+
+    ways = longer
+  }
+
+  ways.sorted()
+}
+
+// Up to four cues, each with some of the tune after it.
+type Verses = List<(Sign, Phrase, Phrase?)> where it.size <= 4
+
+test "he sings what trying every way would choose, or no way fits" (verses: Verses) {
+  var phrases = List<Phrase>()
+  for (sign, line, rest) in verses {
+    phrases.push(Phrase { ..line, sign })
+    if rest is some(phrase) { phrases.push(Phrase { ..phrase, sign: none }) }
+  }
+
+  tune = meaning_of(phrases)
+  ways = every_way(tune)
+  best = ways.map(way => way.1).max() else {
+    expect staged(written_out(phrases)) fails Mistake { .. }
+    return
+  }
+
+  (plan, _) = ways.first_where(way => way.1 == best) else panic("some way is the best")
+  night = staged(written_out(phrases))
+  expect night.entrances.map(entrance => Int(entrance.late)) == plan
+  sung = List.filled_by(plan.size, index => delayed(tune.cues[index].line, plan[index]))
+  expect plainly(night.his_notes()) == sung.flat_map(line => line)
 }
