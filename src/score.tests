@@ -1,12 +1,77 @@
-import ./helpers { Phrase, staged, written_out }
+import ./helpers { Phrase, delayed, meaning_of, staged, written_out }
+import ./reading { Picture, Stroke }
 import ./signs { Sign }
+import ./song { Tempo }
 
 // Finds each printing of a block, as (x, y).
-fn places(picture: Str, block: Str) -> List<(Int, Int)> {
-  picture.lines().filter(line => line.contains("<use href='#{block}")).map(line => {
-    [_, _, _, x, _, y, _] = line.split('\'').list() else panic("it has three attributes")
-    (x.to_int() else panic("x is a number"), y.to_int() else panic("y is a number"))
+fn places(picture: Str, block: Str) -> List<(Int, Int)> { Picture(picture).places(block) }
+
+// Moves the signs about so that none is shorter than the one before, which is never refused.
+fn singable(phrases: [Phrase]) -> List<Phrase> {
+  var signs = phrases.filter_map(phrase => phrase.sign).sorted_by(sign => -sign.latest)
+  phrases.map(phrase => Phrase {
+    ..phrase,
+    sign: if phrase.sign is none { none } else { signs.pop() },
   })
+}
+
+test "both staves read back as they're sung, and are on the paper" (phrases: List<Phrase>) {
+  (night, tune) = (staged(written_out(singable(phrases))), meaning_of(phrases))
+  picture = Picture(draw(night))
+  sung = List
+    .filled_by(tune.cues.size, index => delayed(tune.cues[index].line, night.entrances[index].late))
+    .flat_map(line => line)
+  expect picture.notes(0) == tune.notes
+  expect picture.notes(1) == sung
+
+  width = picture.elements[0].get("width").to_int() else panic("the paper has a width")
+  expect (tune.notes + sung).all(note => 190 + 44 * (note.start + note.length) < width - margin)
+}
+
+test "a note's tail shows how long it lasts" {
+  picture = Picture(draw(staged("[@ Bb, - - -C#' D -. ]")))
+  expected = [(0, 7, 58), (7, 1, 73), (8, 3, 62)]
+  expect picture.notes(0).map(note => (note.start, note.length, note.pitch)) == expected
+  expect picture.notes(1).map(note => (note.start - 34, note.length, note.pitch)) == expected
+}
+
+test "a ruler runs from each spotlight to him, and gives the delay" (
+  phrases: List<Phrase>,
+  tempo: Tempo,
+) {
+  picture = Picture(draw(staged("tempo: {tempo}\n" + written_out(singable(phrases)))))
+  (lights, figures) = (picture.places("spotlight"), picture.places("broccoli"))
+  (rulers, labels) = (picture.of_class("ruler"), picture.of_class("delay"))
+  expect rulers.size == phrases.count(phrase => phrase.sign is not none) == labels.size
+  var edges = List<Stroke>()
+  for index, ruler in rulers {
+    (from, to) = (lights[index].0, figures[index].0)
+    beats = (to - from) / 88
+    [edge] =
+      ruler.strokes().filter(stroke => stroke.top == stroke.bottom) else panic("it has one edge")
+    expect (edge.left, edge.right) == (from, to)
+    notches = ruler.strokes().filter(stroke => stroke != edge).map(notch => notch.left)
+    expect Set.of(notches) == Set.of(List.filled_by(beats + 1, beat => from + 88 * beat))
+
+    // Two rulers that touched would read as one.
+    expect edges.all(
+      other => other.right < edge.left or other.top + 40 < edge.top or edge.top + 40 < other.top
+    )
+    edges.push(edge)
+
+    // The seconds are given to two places, and the tempo is right to one part in ten thousand.
+    [count, _, seconds, "s)"] = labels[index].text.words().list() else panic("it has four words")
+    stated = seconds.trim_prefix("(").to_float() else panic("the seconds are a number")
+    heard = 60.0 * F64(beats) / F64(tempo)
+    expect count == "{beats}" and (stated - heard).abs() <= 0.005 + heard / 10_000.0
+    expect 2 * labels[index].x() == from + to
+  }
+}
+
+test "the scale under the title is one beat long" {
+  picture = Picture(draw(staged("tempo: 80\nC")))
+  expect picture.of_class("remark")[0].text.starts_with("is 1 beat (0.75 s), ")
+  expect picture.of_class("line")[0].strokes().map(stroke => stroke.right - stroke.left).max() == 88
 }
 
 test "he is as far from each spotlight as he is late, and never in one" (phrases: List<Phrase>) {
