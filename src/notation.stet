@@ -1,6 +1,7 @@
 // Reads the notation, which README.md describes.
 import ./signs
 import ./song { Accidental, Cue, Letter, Note, Octave, Song, Spelling, Syllable, Tempo }
+import ./song { is_cue_of, is_melody, is_well_formed, ticks_per_beat }
 
 // What's wrong with a song, in words for its author.
 pub data Mistake { line_number: Int, message: Text }
@@ -59,6 +60,26 @@ data OpenCue { sign: signs.Sign, start: Int, first_note: Size, line_number: Int 
 // A cue's notes are copied at the very end, since their words come on a later line.
 data ClosedCue { opening: OpenCue, end: Int, end_note: Size }
 
+// The notes from `first_note` on are those since the cue's [, and the first of them is right at it.
+spec fn opens(cue: OpenCue, notes: [Note], now: Int) -> Bool {
+  0 <= cue.start <= now
+    and cue.start % ticks_per_beat == 0
+    and cue.first_note <= notes.size
+    and every i, note in notes { (i >= cue.first_note) == (note.start >= cue.start) }
+    and (cue.start == now
+      or (cue.first_note < notes.size and notes[cue.first_note].start == cue.start))
+}
+
+// The notes before `end_note` are those before the cue's ], and none is held past it.
+spec fn closes(cue: ClosedCue, notes: [Note]) -> Bool {
+  opens(cue.opening, notes, cue.end)
+    and cue.opening.start < cue.end
+    and cue.opening.first_note < cue.end_note <= notes.size
+    and every i, note in notes {
+      if i < cue.end_note { note.start + note.length <= cue.end } else { cue.end <= note.start }
+    }
+}
+
 type Reader {
   song: Song = Song {},
   open_cue: OpenCue? = none,
@@ -67,12 +88,26 @@ type Reader {
   settings_seen: List<Text> = [],
   wordless_from: Size? = none,  // The first note of the last line of tune, until it's given words.
 }
+  claim @song.curtain >= 0 and is_melody(@song.notes, 0, @song.curtain)
+  claim if @open_cue is some(cue) { opens(cue, @song.notes, @song.curtain) }
+  claim every cue in @closed_cues {
+    closes(cue, @song.notes) and cue.end <= (@open_cue?.start else @song.curtain)
+  }
+  claim every later in 0..@closed_cues.size {
+    every earlier in 0..later {
+      @closed_cues[earlier].end <= @closed_cues[later].opening.start
+    }
+  }
+
+spec fn Reader.is_on_beat(self) -> Bool { @song.curtain % ticks_per_beat == 0 }
 
 fn Reader.mistake(self, take message: Text) -> Mistake {
   Mistake { line_number: @line_number, message }
 }
 
 fn Reader.add_tick(edit self, symbol: Symbol) {
+  claim if succeeds { @song.curtain == old @song.curtain + 1 }
+
   now = @song.curtain
   if @open_cue?.start == now and symbol is not :note(_) {
     fail @mistake("his line has to begin with a note")
@@ -92,6 +127,8 @@ fn Reader.add_tick(edit self, symbol: Symbol) {
 }
 
 fn Reader.add_beat(edit self, word: Str) {
+  claim if succeeds { @song.curtain == old @song.curtain + ticks_per_beat }
+
   halves = read_beat(word) else fail @mistake(
     "\"{word}\" isn't a beat. Write one like C, F#, Bb, G, or C', or two like CD"
   )
@@ -103,6 +140,8 @@ fn Reader.end_bar(edit self) {
 }
 
 fn Reader.begin_cue(edit self, mark: Str) {
+  proved require @is_on_beat()
+
   if @open_cue is not none {
     fail @mistake("this cue begins before the last one has its ]")
   }
@@ -127,8 +166,13 @@ fn Reader.end_cue(edit self) {
 }
 
 fn Reader.add_tune(edit self, line: Str) {
+  proved require @is_on_beat()
+  claim if succeeds { @is_on_beat() }
+
   @wordless_from = @song.notes.size
   for word in line.replace("|", " | ").replace("]", " ] ").replace("[", " [").words() {
+    invariant @is_on_beat()
+
     if word == "|" {
       @end_bar()
     } else if word == "]" {
@@ -173,6 +217,9 @@ fn Reader.set(edit self, name: Str, value: Str) {
 }
 
 fn Reader.add_line(edit self, line: Str) {
+  proved require @is_on_beat()
+  claim if succeeds { @is_on_beat() }
+
   if line.is_empty() or line.starts_with("#") { return }
   match line.cut(':') {
     ("words", some(words)) => @add_words(words)
@@ -181,7 +228,37 @@ fn Reader.add_line(edit self, line: Str) {
   }
 }
 
+// Filtering by time finds the same notes as the positions that were kept at the brackets.
+proof fn slice_is_between_brackets(cue: ClosedCue, notes: [Note]) {
+  require closes(cue, notes), every note in notes { note.length > 0 }
+  claim notes[cue.opening.first_note..cue.end_note]
+    == notes.filter(note => cue.opening.start <= note.start < cue.end)
+
+  (first, end) = (cue.opening.first_note, cue.end_note)
+  filter_none(notes[..first], note => cue.opening.start <= note.start < cue.end)
+  filter_all(notes[first..end], note => cue.opening.start <= note.start < cue.end)
+  filter_none(notes[end..], note => cue.opening.start <= note.start < cue.end)
+  prove notes == notes[..first] + notes[first..end] + notes[end..]
+}
+
+fn cue_of(cue: ClosedCue, tune: Song) -> Cue {
+  proved require closes(cue, tune.notes), is_melody(tune.notes, 0, tune.curtain)
+  claim result.start == cue.opening.start and result.end == cue.end
+  claim is_cue_of(result, tune.notes)
+
+  proof slice_is_between_brackets(cue, tune.notes)
+  Cue {
+    sign: cue.opening.sign,
+    start: cue.opening.start,
+    end: cue.end,
+    notes: copy tune.notes[cue.opening.first_note..cue.end_note],
+    line_number: cue.opening.line_number,
+  }
+}
+
 fn Reader.finish(self) -> Song {
+  claim if succeeds { is_well_formed(result) }
+
   if @open_cue is some(cue) {
     fail Mistake { line_number: cue.line_number, message: "this cue has no ] to end it" }
   }
@@ -190,20 +267,16 @@ fn Reader.finish(self) -> Song {
     fail Mistake { line_number: 1, message: "the song has no notes" }
   }
 
-  cues = @closed_cues.map(cue => Cue {
-    sign: cue.opening.sign,
-    start: cue.opening.start,
-    end: cue.end,
-    notes: copy @song.notes[cue.opening.first_note..cue.end_note],
-    line_number: cue.opening.line_number,
-  })
-
-  Song { ..@song, cues }
+  Song { ..@song, cues: @closed_cues.map(cue => cue_of(cue, @song)) }
 }
 
 pub fn read_song(source: [u8]) -> Song {
+  claim if succeeds { is_well_formed(result) }
+
   var reader = Reader {}
   for line in source.split('\n') {
+    invariant reader.is_on_beat()
+
     reader.line_number += 1
     text = line.utf8() else fail reader.mistake("this line isn't UTF-8")
     reader.add_line(text.trim_prefix("\u{feff}").trim())

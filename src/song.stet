@@ -61,6 +61,35 @@ pub data Song {
   curtain: Int = 0,          // When the tune ends.
 }
 
+// One voice can sing these notes, in this order, between the ticks `from` and `to`.
+pub spec fn is_melody(notes: [Note], from: Int, to: Int) -> Bool {
+  every note in notes { from <= note.start < note.start + note.length <= to }
+    and every later in 0..notes.size {
+      every earlier in 0..later {
+        notes[earlier].start + notes[earlier].length <= notes[later].start
+      }
+    }
+}
+
+// His line is just the chorus's notes between the cue's brackets, and begins with a note on a beat.
+pub spec fn is_cue_of(cue: Cue, chorus: [Note]) -> Bool {
+  cue.notes == chorus.filter(note => cue.start <= note.start < cue.end)
+    and is_melody(cue.notes, cue.start, cue.end)
+    and cue.notes.size > 0
+    and cue.notes[0].start == cue.start
+    and cue.start % ticks_per_beat == 0
+}
+
+// Every song that the notation gives is like this.
+pub spec fn is_well_formed(written: Song) -> Bool {
+  written.notes.size > 0
+    and is_melody(written.notes, 0, written.curtain)
+    and every cue in written.cues {
+      0 <= cue.start < cue.end <= written.curtain and is_cue_of(cue, written.notes)
+    }
+    and every i in 1..written.cues.size { written.cues[i - 1].end <= written.cues[i].start }
+}
+
 expect Spelling { letter: :a }.pitch() == 69
 expect Spelling { letter: :c, accidental: :flat, octave: -1 }.pitch() == 47
 expect Spelling { letter: :b, accidental: :sharp, octave: 1 }.pitch() == 84
