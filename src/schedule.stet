@@ -41,6 +41,8 @@ fn Row.best_up_to(self, limit: Int) -> Lateness {
     if late <= limit { @totals[late] <= @totals[result] }
   }
 
+  claim every late in @soonest..result { @totals[late] < @totals[result] }
+
   var best = @soonest
   for late in @soonest..@latest + 1 {
     if late <= limit and @totals[late] > @totals[best] { best = late }
@@ -88,6 +90,27 @@ proof fn traced_plan_earns_its_total(slots: [Slot], rows: [Row], plan: [Lateness
   claim total(slots, plan, index + 1) == rows[index].totals[plan[index]]
 
   if index > 0 { traced_plan_earns_its_total(slots, rows, plan, index - 1) }
+}
+
+// If a rival that enters no sooner at `index` has all the merit that its row allows, then it enters
+// no sooner at any cue before that.
+proof fn traced_plan_is_soonest(
+  slots: [Slot],
+  rows: [Row],
+  plan: [Lateness],
+  rival: [Lateness],
+  index: Int,
+) {
+  require is_table(slots, rows), is_traced(slots, rows, plan, 0), is_allowed(slots, rival)
+  require 0 <= index < rows.size, plan[index] <= rival[index]
+  require total(slots, rival, index + 1) == rows[index].totals[rival[index]]
+  claim every i in 0..index + 1 { plan[i] <= rival[i] }
+
+  if index > 0 {
+    rows_bound_every_plan(slots, rows, rival, index)
+    rows_bound_every_plan(slots, rows, rival, index - 1)
+    traced_plan_is_soonest(slots, rows, plan, rival, index - 1)
+  }
 }
 
 fn first_row(slot: Slot) -> Row {
@@ -149,6 +172,15 @@ pub fn choose(slots: [Slot]) -> List<Lateness> {
     }
   }
 
+  // No plan that's just as good enters sooner, at any cue.
+  claim every rival: List<Lateness> {
+    if is_allowed(slots, rival)
+        and succeeds
+        and total(slots, rival, slots.size) == total(slots, result, slots.size) {
+      every i in 0..slots.size { result[i] <= rival[i] }
+    }
+  }
+
   rows = fill_rows(slots)
   var plan = List<Lateness>.filled(slots.size, 1), limit = max_lateness
   for index in reverse 0..slots.size {
@@ -170,6 +202,21 @@ pub fn choose(slots: [Slot]) -> List<Lateness> {
     if is_allowed(slots, rival) and slots.size > 0 {
       rows_bound_every_plan(slots, rows, rival, slots.size - 1)
       traced_plan_earns_its_total(slots, rows, plan, slots.size - 1)
+    }
+  }
+
+  prove every rival: List<Lateness> {
+    if is_allowed(slots, rival)
+        and total(slots, rival, slots.size) == total(slots, plan, slots.size) {
+      every i in 0..slots.size { plan[i] <= rival[i] }
+    }
+  } by {
+    if is_allowed(slots, rival)
+        and slots.size > 0
+        and total(slots, rival, slots.size) == total(slots, plan, slots.size) {
+      rows_bound_every_plan(slots, rows, rival, slots.size - 1)
+      traced_plan_earns_its_total(slots, rows, plan, slots.size - 1)
+      traced_plan_is_soonest(slots, rows, plan, rival, slots.size - 1)
     }
   }
 
