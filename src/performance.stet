@@ -3,7 +3,7 @@ import ./harmony
 import ./notation { Mistake }
 import ./schedule { ByLateness, Slot, StillSinging }
 import ./signs { Lateness, Sign, max_lateness }
-import ./song { Cue, Note, Song, ticks_per_beat }
+import ./song { Cue, Note, Song, is_well_formed, ticks_per_beat }
 
 pub data Entrance {
   cue: Cue,
@@ -46,18 +46,87 @@ fn enter(cue: Cue, late: Lateness) -> Entrance {
   Entrance { cue, late, notes }
 }
 
-fn slots_for(written: Song) -> List<Slot> {
-  claim result.size == written.cues.size
-  claim every i in 0..result.size { result[i].sign == written.cues[i].sign }
-  claim every i in 1..result.size {
-    written.cues[i - 1].end + result[i].gap * ticks_per_beat <= written.cues[i].start
+// A plan gives a lateness for each cue. He can sing it if each is in its sign's range, and he has
+// always finished one line by the time he begins the next.
+spec fn is_singable(written: Song, plan: [Lateness]) -> Bool {
+  plan.size == written.cues.size
+    and every i, cue in written.cues { cue.sign.earliest <= plan[i] <= cue.sign.latest }
+    and every i in 1..plan.size {
+      written.cues[i - 1].end + plan[i - 1] * ticks_per_beat
+        <= written.cues[i].start + plan[i] * ticks_per_beat
+    }
+}
+
+// How well a plan's first `count` entrances harmonize with the chorus.
+spec fn harmony_of(written: Song, plan: [Lateness], count: Int) -> Int {
+  if count <= 0 or count > written.cues.size or count > plan.size { return 0 }
+  harmony_of(written, plan, count - 1)
+    + harmony.rating(written.notes, written.cues[count - 1].notes, plan[count - 1] * ticks_per_beat)
+}
+
+// No singable plan harmonizes better, and none that's just as good enters sooner at any cue.
+spec fn is_best(written: Song, plan: [Lateness]) -> Bool {
+  every rival: List<Lateness> {
+    if is_singable(written, rival) {
+      harmony_of(written, rival, plan.size) < harmony_of(written, plan, plan.size)
+        or (harmony_of(written, rival, plan.size) == harmony_of(written, plan, plan.size)
+          and every i in 0..plan.size { plan[i] <= rival[i] })
+    }
   }
+}
+
+// Each slot has its cue's sign, all the whole beats since the last cue, and the true ratings.
+spec fn stands_for(slots: [Slot], written: Song) -> Bool {
+  slots.size <= written.cues.size
+    and every i, slot in slots {
+      slot.sign == written.cues[i].sign and every late in slot.sign.earliest..slot.sign.latest + 1 {
+        slot.merits[late]
+          == harmony.rating(written.notes, written.cues[i].notes, late * ticks_per_beat)
+      }
+    }
+    and every i in 1..slots.size {
+      slots[i].gap == (written.cues[i].start - written.cues[i - 1].end).floor_div(ticks_per_beat)
+    }
+}
+
+proof fn totals_agree(slots: [Slot], written: Song, plan: [Lateness], count: Int) {
+  require stands_for(slots, written), slots.size == written.cues.size, is_singable(written, plan)
+  claim schedule.total(slots, plan, count) == harmony_of(written, plan, count)
+
+  if 0 < count <= slots.size { totals_agree(slots, written, plan, count - 1) }
+}
+
+// The slots allow just the plans that he can sing, and rate each as the song does.
+proof fn slots_pose_the_same_choice(slots: [Slot], written: Song) {
+  require stands_for(slots, written), slots.size == written.cues.size
+  claim every plan: List<Lateness> {
+    schedule.is_allowed(slots, plan) == is_singable(written, plan)
+  }
+
+  claim every plan: List<Lateness> {
+    if is_singable(written, plan) {
+      schedule.total(slots, plan, slots.size) == harmony_of(written, plan, slots.size)
+    }
+  } by {
+    if is_singable(written, plan) { totals_agree(slots, written, plan, slots.size) }
+  }
+}
+
+fn slots_for(written: Song) -> List<Slot> {
+  proved require is_well_formed(written)
+  claim result.size == written.cues.size and stands_for(result, written)
 
   chorus = harmony.pitch_by_tick(written.notes, written.curtain)
   var slots = List<Slot>()
   for index, cue in written.cues {
+    invariant slots.size == index and stands_for(slots, written)
+
     var merits: ByLateness = [0; max_lateness + 1]
-    for late in cue.sign.earliest..=cue.sign.latest {
+    for late in cue.sign.earliest..cue.sign.latest + 1 {
+      invariant every done in cue.sign.earliest..late {
+        merits[done] == harmony.rating(written.notes, cue.notes, done * ticks_per_beat)
+      }
+
       merits[late] = harmony.merit(chorus, cue.notes, late * ticks_per_beat)
     }
 
@@ -79,6 +148,7 @@ fn too_soon(cue: Cue, free_after: Int) -> Mistake {
 }
 
 pub fn perform(written: Song) -> Performance {
+  proved require is_well_formed(written)
   claim if succeeds {
     result.song == written and result.entrances.size == written.cues.size
   }
@@ -100,10 +170,22 @@ pub fn perform(written: Song) -> Performance {
     }
   }
 
-  plan = schedule.choose(slots_for(written)) catch StillSinging(clash) {
+  // A song is only refused if there's no way to sing it, and no other way would be better.
+  claim every plan: List<Lateness> {
+    if is_singable(written, plan) { succeeds }
+  }
+
+  claim if succeeds {
+    is_best(written, result.entrances.map(entrance => entrance.late))
+  }
+
+  slots = slots_for(written)
+  proof slots_pose_the_same_choice(slots, written)
+  plan = schedule.choose(slots) catch StillSinging(clash) {
     fail too_soon(written.cues[clash.cue_index], clash.free_after)
   }
 
   entrances = List.filled_by(plan.size, index => enter(written.cues[index], plan[index]))
+  prove entrances.map(entrance => entrance.late) == plan
   Performance { song: written, entrances }
 }
