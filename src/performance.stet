@@ -3,7 +3,7 @@ import ./harmony
 import ./notation { Mistake }
 import ./schedule { ByLateness, Slot, StillSinging }
 import ./signs { Lateness, Sign, max_lateness }
-import ./song { Cue, Note, Song, is_well_formed, ticks_per_beat }
+import ./song { Cue, Note, Song, is_cue_of, is_melody, is_well_formed, ticks_per_beat }
 
 pub data Entrance {
   cue: Cue,
@@ -15,7 +15,22 @@ pub fn Entrance.start(self) -> Int { @cue.start + @late * ticks_per_beat }
 
 pub fn Entrance.end(self) -> Int { @cue.end + @late * ticks_per_beat }
 
-pub data Performance { song: Song, entrances: List<Entrance> }
+// Only `perform` makes one, so the report, the score and the sound can all rely on these claims.
+pub type Performance { pub readonly song: Song, pub readonly entrances: List<Entrance> }
+  claim is_well_formed(@song) and @entrances.size == @song.cues.size
+
+  // He is never on time, he keeps to his sign, and he never drops a note.
+  claim every i, entrance in @entrances {
+    entrance.cue == @song.cues[i]
+      and 0 < entrance.cue.sign.earliest <= entrance.late <= entrance.cue.sign.latest
+      and is_whole(entrance.cue, entrance)
+  }
+
+  // He finishes each line before he begins the next.
+  claim every i in 1..@entrances.size {
+    @entrances[i - 1].cue.end + @entrances[i - 1].late * ticks_per_beat
+      <= @entrances[i].cue.start + @entrances[i].late * ticks_per_beat
+  }
 
 // The tick at which everyone has finished, including him.
 pub fn Performance.end(self) -> Int {
@@ -27,16 +42,89 @@ pub fn Performance.end(self) -> Int {
   end
 }
 
-pub fn Performance.his_notes(self) -> List<Note> { @entrances.flat_map(entrance => entrance.notes) }
+// This is the written note, unchanged apart from being some beats late.
+pub spec fn is_echo(sung: Note, written: Note, late: Int) -> Bool {
+  sung.start == written.start + late * ticks_per_beat
+    and sung.length == written.length
+    and sung.spelling == written.spelling
+    and sung.syllable == written.syllable
+}
 
 // He sings every note of the cue, as it's written, and each is as late as the first.
 spec fn is_whole(cue: Cue, entrance: Entrance) -> Bool {
-  entrance.notes.size == cue.notes.size and every i in 0..cue.notes.size {
-    entrance.notes[i].start == cue.notes[i].start + entrance.late * ticks_per_beat
-      and entrance.notes[i].length == cue.notes[i].length
-      and entrance.notes[i].spelling == cue.notes[i].spelling
-      and entrance.notes[i].syllable == cue.notes[i].syllable
+  entrance.notes.size == cue.notes.size
+    and every i in 0..cue.notes.size { is_echo(entrance.notes[i], cue.notes[i], entrance.late) }
+}
+
+// The tick at which he has finished this many lines.
+spec fn end_of_lines(entrances: [Entrance], count: Int) -> Int {
+  last = entrances.get(count - 1) else return 0
+  last.cue.end + last.late * ticks_per_beat
+}
+
+// The notes of his first `count` lines.
+spec fn joined(entrances: [Entrance], count: Int) -> [Note] {
+  entrances[..count.clamp(0, entrances.size)].flat_map(entrance => entrance.notes)
+}
+
+proof fn lines_join_into_a_melody(night: Performance, count: Int) {
+  require 0 <= count <= night.entrances.size
+  claim is_melody(joined(night.entrances, count), 0, end_of_lines(night.entrances, count))
+  claim joined(night.entrances, count).size == night.song.cues[..count].sum(cue => cue.notes.size)
+  claim every i in 0..count {
+    every note in night.entrances[i].notes { joined(night.entrances, count).has(note) }
   }
+
+  if count > 0 {
+    lines_join_into_a_melody(night, count - 1)
+    last = night.entrances[count - 1]
+    prove is_melody(
+      last.notes,
+      end_of_lines(night.entrances, count - 1),
+      end_of_lines(night.entrances, count),
+    )
+    prove joined(night.entrances, count) == joined(night.entrances, count - 1) + last.notes
+  }
+}
+
+// Every note that the chorus sings between the cue's brackets has its echo among `sung`.
+spec fn is_answered(entrance: Entrance, chorus: [Note], sung: [Note]) -> Bool {
+  every written in chorus {
+    if entrance.cue.start <= written.start < entrance.cue.end {
+      any note in sung { is_echo(note, written, entrance.late) }
+    }
+  }
+}
+
+proof fn no_note_is_dropped(entrance: Entrance, chorus: [Note], sung: [Note]) {
+  require is_cue_of(entrance.cue, chorus), is_whole(entrance.cue, entrance)
+  require every note in entrance.notes { sung.has(note) }
+  claim is_answered(entrance, chorus, sung)
+
+  prove every written in chorus {
+    if entrance.cue.start <= written.start < entrance.cue.end { entrance.cue.notes.has(written) }
+  }
+
+  prove every i, written in entrance.cue.notes {
+    sung.has(entrance.notes[i]) and is_echo(entrance.notes[i], written, entrance.late)
+  }
+}
+
+// All that he sings, in order. The score and the sound are made from this.
+pub fn Performance.his_notes(self) -> List<Note> {
+  // He echoes every note that the chorus sings between a cue's brackets, and sings no others.
+  claim every entrance in @entrances { is_answered(entrance, @song.notes, result) } by {
+    no_note_is_dropped(entrance, @song.notes, result)
+  }
+
+  claim result.size == @song.cues.sum(cue => cue.notes.size)
+
+  // No two of his notes overlap, and the last is over by the end of his last line.
+  claim is_melody(result, 0, end_of_lines(@entrances, @entrances.size))
+
+  proof lines_join_into_a_melody(self, @entrances.size)
+  prove joined(@entrances, @entrances.size) == @entrances.flat_map(entrance => entrance.notes)
+  @entrances.flat_map(entrance => entrance.notes)
 }
 
 fn enter(cue: Cue, late: Lateness) -> Entrance {
@@ -149,26 +237,7 @@ fn too_soon(cue: Cue, free_after: Int) -> Mistake {
 
 pub fn perform(written: Song) -> Performance {
   proved require is_well_formed(written)
-  claim if succeeds {
-    result.song == written and result.entrances.size == written.cues.size
-  }
-
-  // He is never on time, he keeps to his sign, and he never drops a note.
-  claim if succeeds {
-    every i, entrance in result.entrances {
-      entrance.cue == written.cues[i]
-        and 0 < entrance.cue.sign.earliest <= entrance.late <= entrance.cue.sign.latest
-        and is_whole(written.cues[i], entrance)
-    }
-  }
-
-  // He finishes each line before he begins the next.
-  claim if succeeds {
-    every i in 1..written.cues.size {
-      written.cues[i - 1].end + result.entrances[i - 1].late * ticks_per_beat
-        <= written.cues[i].start + result.entrances[i].late * ticks_per_beat
-    }
-  }
+  claim if succeeds { result.song == written }
 
   // A song is only refused if there's no way to sing it, and no other way would be better.
   claim every plan: List<Lateness> {
