@@ -88,7 +88,7 @@ proof fn lines_join_into_a_melody(night: Performance, count: Int) {
 }
 
 // Every note that the chorus sings between the cue's brackets has its echo among `sung`.
-spec fn is_answered(entrance: Entrance, chorus: [Note], sung: [Note]) -> Bool {
+pub spec fn is_answered(entrance: Entrance, chorus: [Note], sung: [Note]) -> Bool {
   every written in chorus {
     if entrance.cue.start <= written.start < entrance.cue.end {
       any note in sung { is_echo(note, written, entrance.late) }

@@ -3,8 +3,9 @@
 import ./accompaniment
 import ./hall { Hall }
 import ./measure
-import ./performance { Performance }
+import ./performance { Entrance, Performance, is_answered, is_echo }
 import ./piano
+import ./song { Note, Tempo, is_cue_of, ticks_per_beat }
 import ./tone { Tone }
 import ./voices
 import ./wav { FrameCount }
@@ -39,7 +40,76 @@ pub type Recording {
   hall: Hall,
 }
 
+// There's a tone for each note, at its time, for its length, and with its pitch and its syllable.
+spec fn sings(tones: [Tone], notes: [Note], tempo: Tempo) -> Bool {
+  tones.size == notes.size and every i, note in notes {
+    tones[i].start == note.start * measure.frames_per_tick(tempo)
+      and tones[i].length == note.length * measure.frames_per_tick(tempo)
+      and tones[i].pitch == note.spelling.pitch()
+      and tones[i].syllable == note.syllable
+  }
+}
+
+// The chorus begins a note on the cue, and he begins the same one just his lateness after them.
+spec fn is_heard_late(entrance: Entrance, chorus: [Tone], broccoli: [Tone], tempo: Tempo) -> Bool {
+  tick = measure.frames_per_tick(tempo)
+  any theirs in chorus {
+    theirs.start == entrance.cue.start * tick and any his in broccoli {
+      his.pitch == theirs.pitch
+        and his.start - theirs.start == entrance.late * ticks_per_beat * tick
+    }
+  }
+}
+
+proof fn delay_is_heard(
+  entrance: Entrance,
+  tune: [Note],
+  sung: [Note],
+  chorus: [Tone],
+  broccoli: [Tone],
+  tempo: Tempo,
+) {
+  require is_cue_of(entrance.cue, tune), is_answered(entrance, tune, sung)
+  require sings(chorus, tune, tempo), sings(broccoli, sung, tempo)
+  claim is_heard_late(entrance, chorus, broccoli, tempo)
+
+  first = entrance.cue.notes[0]
+  prove tune.has(first)
+  theirs = tune.find(first) else return
+  prove any note in sung { is_echo(note, first, entrance.late) }
+  his = sung.find_where(note => is_echo(note, first, entrance.late)) else return
+  prove chorus[theirs].start == entrance.cue.start * measure.frames_per_tick(tempo)
+  prove broccoli[his].pitch == chorus[theirs].pitch
+  prove broccoli[his].start - chorus[theirs].start
+    == entrance.late * ticks_per_beat * measure.frames_per_tick(tempo)
+}
+
 pub fn Recording.new(night: Performance) -> Recording {
+  claim if succeeds {
+    sings(result.chorus.tones, night.song.notes, night.song.tempo)
+      and sings(result.broccoli.tones, night.his_notes(), night.song.tempo)
+  }
+
+  claim if succeeds {
+    every entrance in night.entrances {
+      is_heard_late(entrance, result.chorus.tones, result.broccoli.tones, night.song.tempo)
+    }
+  } by {
+    delay_is_heard(
+      entrance,
+      night.song.notes,
+      night.his_notes(),
+      result.chorus.tones,
+      result.broccoli.tones,
+      night.song.tempo,
+    )
+  }
+
+  // The recording doesn't stop before he does.
+  claim if succeeds {
+    every his in result.broccoli.tones { his.start + his.length < result.frames }
+  }
+
   tempo = night.song.tempo
   Recording {
     frames: FrameCount.of(measure.frame_of(night.end(), tempo) + tail_frames) else fail TooLong {},
