@@ -15,17 +15,48 @@ const ruler_height = 44
 // Where he and his excuse stand for one entrance.
 data Blocking { is_on_apron: Bool, excuse_tick: Int? }
 
+// The tick is at least a beat from every cue.
+spec fn is_unlit(entrances: [Entrance], tick: Int) -> Bool {
+  every entrance in entrances { (tick - entrance.cue.start).abs() >= ticks_per_beat }
+}
+
+// He leaves the floor just when he'd be in a spotlight, and his excuse stands in the dark behind
+// him.
+spec fn keeps_out_of_light(entrances: [Entrance], entrance: Entrance, blocking: Blocking) -> Bool {
+  start = entrance.cue.start + entrance.late * ticks_per_beat
+  blocking.is_on_apron == not is_unlit(entrances, start)
+    and if blocking.excuse_tick is some(tick) {
+      is_unlit(entrances, tick) and entrance.cue.start < tick < start
+    } else {
+      true
+    }
+}
+
 // Spotlights, figures and excuses are each narrower than a beat, and stand on a beat, so two of
 // them either share a beat or don't touch. If he arrives just as a later cue's spotlight comes on,
 // he stands in front of it, on the apron. His excuse takes the free beat that's nearest halfway,
 // and is left to the caption if there's none.
 fn block(entrances: [Entrance]) -> List<Blocking> {
+  proved require every entrance in entrances { entrance.cue.start % ticks_per_beat == 0 }
+  claim result.size == entrances.size
+  claim every i, blocking in result { keeps_out_of_light(entrances, entrances[i], blocking) }
+
   lit = Set.of(entrances.map(entrance => entrance.cue.start))
   var taken = lit.union(Set.of(entrances.map(entrance => entrance.start())))
   var blocking = List<Blocking>()
-  for entrance in entrances {
+  for index, entrance in entrances {
+    invariant blocking.size == index and every each in entrances { taken.has(each.cue.start) }
+    invariant every i, done in blocking { keeps_out_of_light(entrances, entrances[i], done) }
+
     between =
       List.filled_by(entrance.late - 1, beat => entrance.cue.start + (beat + 1) * ticks_per_beat)
+
+    // Cues are on beats too, so a beat that isn't taken is a whole beat from each of them.
+    prove every tick in between {
+      entrance.cue.start < tick < entrance.start()
+        and (taken.has(tick) or is_unlit(entrances, tick))
+    }
+
     free = between.filter(tick => not taken.has(tick))
     excuse_tick = free.min_by(tick => (entrance.cue.start + entrance.start() - 2 * tick).abs())
     if excuse_tick is some(tick) { taken.add(tick) }
