@@ -4,3 +4,6 @@ stet 55 sha384:26ddffcae810c9e652173bd82c143449b901fbec22662ef3d37be99e9c436ea6b
 limits src/main.stet
   may read args
   may edit $--score, $--sound
+
+  // The other modules can't see the clock, chance or the machine, so a song always comes out the same.
+  only src/main may use ports

@@ -33,8 +33,25 @@ Example is cli.Cli { seed as "--seed N" }
 // An output was given a name that's needed for something else.
 data NameClash { message: Text }
 
+// Only `perform` changes any file, and it only does that by saving its two outputs.
+claim never uses files except [files.read, perform]
+
 // Goes by what the file holds, which also protects a song that came in through standard input.
 fn protect_song(output: Path?, source: [u8], option: Str) {
+  claim never uses files except [files.read]
+
+  // It only passes a path that has no file, or one of another size, or one with other contents.
+  claim if succeeds and output is some(path) {
+    any io.stat(seen) returned found {
+      seen == path
+        and if found is some(existing) and existing.kind is :file and existing.size == source.size {
+          any io.read(opened, _) returned contents { opened == path and contents != source }
+        } else {
+          true
+        }
+    }
+  }
+
   path = output else return
   existing = io.stat(path) else return
   if existing.kind is :file and existing.size == source.size and io.read(path) == source {
@@ -43,6 +60,21 @@ fn protect_song(output: Path?, source: [u8], option: Str) {
 }
 
 fn perform(song_path: Path?, score_path: Path?, sound_path: Path?) {
+  claim never uses files except [files.read, io.save, io.save_with]
+
+  // Nothing is saved to a path until it has been checked against the song that was read.
+  claim before io.save(path, _, _) {
+    any protect_song(checked, song, _) returned _ {
+      checked == path and any io.Reader.read_all(_, _) returned source { song == source }
+    }
+  }
+
+  claim before io.save_with(path, _, _) {
+    any protect_song(checked, song, _) returned _ {
+      checked == path and any io.Reader.read_all(_, _) returned source { song == source }
+    }
+  }
+
   input = io.reader_or_stdin(song_path)
   source = input.read_all()
   night = performance.perform(notation.read_song(source))

@@ -1,5 +1,5 @@
 // These tests run the real main on a simulated machine.
-import server/scenarios { CommandResult, read_file, read_file_bytes, run_command }
+import server/scenarios { CommandResult, read_file, read_file_bytes, run_command, write_file }
 
 const scale = "title: Scale\ntempo: 120\nC | C [? C D E | F G A ] B C'\n"
 
@@ -83,5 +83,32 @@ test "--score saves an SVG file, and nothing overwrites it or the song" with sce
       == CommandResult { exit_code: 2, stderr: "broccoli: --sound would overwrite the score\n" }
     expect read_file("song") == scale
     expect read_file("out")?.starts_with("<svg ") == true
+  })
+}
+
+test "the song survives a failing disk, whether an output is refused or saved" with scenarios {
+  option = each("--score", "--sound")
+  with_tool(() => {
+    simulate(() => {
+      expect run_command("perform song {option} song").exit_code != 0
+      _ = run_command("perform song --score out.svg")
+    })
+
+    expect read_file("song") == scale
+  })
+}
+
+test "an output replaces any other file, even one that's nearly the song" with scenarios {
+  with_tool(() => {
+    write_file("draft", scale.replace("120", "121"))
+    expect run_command("perform song --score draft").exit_code == 0
+    expect read_file("draft")?.starts_with("<svg ") == true
+  })
+}
+
+test "the score stays if the sound can't be saved" with scenarios {
+  with_tool(() => {
+    expect run_command("perform song --score out.svg --sound nowhere/out.wav").exit_code == 2
+    expect read_file("out.svg")?.ends_with("</svg>\n") == true
   })
 }
