@@ -113,6 +113,32 @@ test "his stave has every note, on the paper even after the curtain" {
   expect picture.contains("viewBox=\"0 0 2076 ")
 }
 
+test "the whole print is shown, at its own scale" (phrases: List<Phrase>) {
+  picture = Picture(draw(staged(written_out(singable(phrases)))))
+  paper = picture.elements[0]
+  expect paper.get("viewBox") == "0 0 {paper.get("width")} {paper.get("height")}"
+  (some(width), some(height)) =
+    (paper.get("width").to_int(), paper.get("height").to_int()) else panic("the paper has a size")
+  expect picture.elements.all(each => 0 <= each.x() < width and 0 <= each.y() < height)
+}
+
+test "bar lines, vegetables and the curtain keep to the chorus's time" {
+  picture = Picture(draw(staged("C D | E - FG")))
+  bar_lines = picture.of_class("line")
+    .flat_map(path => path.strokes())
+    .filter(stroke => stroke.bottom - stroke.top == 48)
+  expect bar_lines.map(line => line.left + 30) == [366, 630]
+  expect picture.places("chorus-").map(place => place.0 + 38) == [190, 278, 366, 542, 586]
+  expect picture.elements.first_where(each => each.get("id") == "curtain")?.x() == 630 - 14
+}
+
+test "each cue has its own sign's excuse, and its caption is under its spotlight" {
+  picture = Picture(draw(staged("[~ C ] . . . . . . [@ D ]")))
+  expect picture.places("detained-grandmother") == [(366, 654)]
+  expect picture.places("detained-snail") == [(1510, 654)]
+  expect picture.of_class("mark").map(mark => (mark.text, mark.x())) == [("~", 190), ("@", 806)]
+}
+
 test "the captions are printed" {
   night = staged("[# C ] [# D ]")
   picture = draw(night)

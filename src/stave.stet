@@ -78,4 +78,5 @@ test "notes stand where a musician expects them" {
   expect ledger_lines(steps_above_bottom(Spelling { letter: :c })) == "M-14,0 h28"
   expect ledger_lines(steps_above_bottom(Spelling { letter: :d })) == ""
   expect ledger_lines(steps_above_bottom(Spelling { letter: :b, octave: 1 })) == "M-14,6 h28"
+  expect ledger_lines(steps_above_bottom(Spelling { letter: :a, octave: 1 })) == "M-14,0 h28"
 }
