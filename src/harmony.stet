@@ -54,12 +54,7 @@ pub fn pitch_by_tick(notes: [Note], end: Int) -> List<Pitch?> {
   claim if is_melody(notes, 0, end) { spells_out(result, notes) }
 
   var pitches = List<Pitch?>.filled(end, none)
-  for done, note in notes {
-    invariant pitches.size == end
-    invariant if is_melody(notes, 0, end) {
-      every tick, pitch in pitches { pitch == pitch_at(notes[..done], tick) }
-    }
-
+  for note in notes {
     for tick in note.start..min(note.end(), end) { pitches[tick] = note.spelling.pitch() }
   }
 

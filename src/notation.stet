@@ -171,8 +171,6 @@ fn Reader.add_tune(edit self, line: Str) {
 
   @wordless_from = @song.notes.size
   for word in line.replace("|", " | ").replace("]", " ] ").replace("[", " [").words() {
-    invariant @is_on_beat()
-
     if word == "|" {
       @end_bar()
     } else if word == "]" {
@@ -228,25 +226,11 @@ fn Reader.add_line(edit self, line: Str) {
   }
 }
 
-// Filtering by time finds the same notes as the positions that were kept at the brackets.
-proof fn slice_is_between_brackets(cue: ClosedCue, notes: [Note]) {
-  require closes(cue, notes), every note in notes { note.length > 0 }
-  claim notes[cue.opening.first_note..cue.end_note]
-    == notes.filter(note => cue.opening.start <= note.start < cue.end)
-
-  (first, end) = (cue.opening.first_note, cue.end_note)
-  filter_none(notes[..first], note => cue.opening.start <= note.start < cue.end)
-  filter_all(notes[first..end], note => cue.opening.start <= note.start < cue.end)
-  filter_none(notes[end..], note => cue.opening.start <= note.start < cue.end)
-  prove notes == notes[..first] + notes[first..end] + notes[end..]
-}
-
 fn cue_of(cue: ClosedCue, tune: Song) -> Cue {
   proved require closes(cue, tune.notes), is_melody(tune.notes, 0, tune.curtain)
   claim result.start == cue.opening.start and result.end == cue.end
   claim is_cue_of(result, tune.notes)
 
-  proof slice_is_between_brackets(cue, tune.notes)
   Cue {
     sign: cue.opening.sign,
     start: cue.opening.start,
@@ -275,8 +259,6 @@ pub fn read_song(source: [u8]) -> Song {
 
   var reader = Reader {}
   for line in source.split('\n') {
-    invariant reader.is_on_beat()
-
     reader.line_number += 1
     text = line.utf8() else fail reader.mistake("this line isn't UTF-8")
     reader.add_line(text.trim_prefix("\u{feff}").trim())

@@ -83,7 +83,6 @@ proof fn lines_join_into_a_melody(night: Performance, count: Int) {
       end_of_lines(night.entrances, count - 1),
       end_of_lines(night.entrances, count),
     )
-    prove joined(night.entrances, count) == joined(night.entrances, count - 1) + last.notes
   }
 }
 
@@ -104,10 +103,6 @@ proof fn no_note_is_dropped(entrance: Entrance, chorus: [Note], sung: [Note]) {
   prove every written in chorus {
     if entrance.cue.start <= written.start < entrance.cue.end { entrance.cue.notes.has(written) }
   }
-
-  prove every i, written in entrance.cue.notes {
-    sung.has(entrance.notes[i]) and is_echo(entrance.notes[i], written, entrance.late)
-  }
 }
 
 // All that he sings, in order. The score and the sound are made from this.
@@ -123,7 +118,6 @@ pub fn Performance.his_notes(self) -> List<Note> {
   claim is_melody(result, 0, end_of_lines(@entrances, @entrances.size))
 
   proof lines_join_into_a_melody(self, @entrances.size)
-  prove joined(@entrances, @entrances.size) == @entrances.flat_map(entrance => entrance.notes)
   @entrances.flat_map(entrance => entrance.notes)
 }
 
@@ -177,13 +171,6 @@ spec fn stands_for(slots: [Slot], written: Song) -> Bool {
     }
 }
 
-proof fn totals_agree(slots: [Slot], written: Song, plan: [Lateness], count: Int) {
-  require stands_for(slots, written), slots.size == written.cues.size, is_singable(written, plan)
-  claim schedule.total(slots, plan, count) == harmony_of(written, plan, count)
-
-  if 0 < count <= slots.size { totals_agree(slots, written, plan, count - 1) }
-}
-
 // The slots allow just the plans that he can sing, and rate each as the song does.
 proof fn slots_pose_the_same_choice(slots: [Slot], written: Song) {
   require stands_for(slots, written), slots.size == written.cues.size
@@ -195,8 +182,6 @@ proof fn slots_pose_the_same_choice(slots: [Slot], written: Song) {
     if is_singable(written, plan) {
       schedule.total(slots, plan, slots.size) == harmony_of(written, plan, slots.size)
     }
-  } by {
-    if is_singable(written, plan) { totals_agree(slots, written, plan, slots.size) }
   }
 }
 

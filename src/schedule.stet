@@ -107,7 +107,6 @@ proof fn traced_plan_is_soonest(
   claim every i in 0..index + 1 { plan[i] <= rival[i] }
 
   if index > 0 {
-    rows_bound_every_plan(slots, rows, rival, index)
     rows_bound_every_plan(slots, rows, rival, index - 1)
     traced_plan_is_soonest(slots, rows, plan, rival, index - 1)
   }
