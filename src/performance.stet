@@ -1,4 +1,6 @@
 // What really happens on the night. The report, the score and the sound are all made from this.
+part proofs/performance
+
 import ./harmony
 import ./notation { Mistake }
 import ./schedule { ByLateness, Slot, StillSinging }
@@ -62,46 +64,12 @@ spec fn end_of_lines(entrances: [Entrance], count: Int) -> Int {
   last.cue.end + last.late * ticks_per_beat
 }
 
-// The notes of his first `count` lines.
-spec fn joined(entrances: [Entrance], count: Int) -> [Note] {
-  entrances[..count.clamp(0, entrances.size)].flat_map(entrance => entrance.notes)
-}
-
-proof fn lines_join_into_a_melody(night: Performance, count: Int) {
-  require 0 <= count <= night.entrances.size
-  claim is_melody(joined(night.entrances, count), 0, end_of_lines(night.entrances, count))
-  claim joined(night.entrances, count).size == night.song.cues[..count].sum(cue => cue.notes.size)
-  claim every i in 0..count {
-    every note in night.entrances[i].notes { joined(night.entrances, count).has(note) }
-  }
-
-  if count > 0 {
-    lines_join_into_a_melody(night, count - 1)
-    last = night.entrances[count - 1]
-    prove is_melody(
-      last.notes,
-      end_of_lines(night.entrances, count - 1),
-      end_of_lines(night.entrances, count),
-    )
-  }
-}
-
 // Every note that the chorus sings between the cue's brackets has its echo among `sung`.
 pub spec fn is_answered(entrance: Entrance, chorus: [Note], sung: [Note]) -> Bool {
   every written in chorus {
     if entrance.cue.start <= written.start < entrance.cue.end {
       any note in sung { is_echo(note, written, entrance.late) }
     }
-  }
-}
-
-proof fn no_note_is_dropped(entrance: Entrance, chorus: [Note], sung: [Note]) {
-  require is_cue_of(entrance.cue, chorus), is_whole(entrance.cue, entrance)
-  require every note in entrance.notes { sung.has(note) }
-  claim is_answered(entrance, chorus, sung)
-
-  prove every written in chorus {
-    if entrance.cue.start <= written.start < entrance.cue.end { entrance.cue.notes.has(written) }
   }
 }
 
@@ -169,20 +137,6 @@ spec fn stands_for(slots: [Slot], written: Song) -> Bool {
     and every i in 1..slots.size {
       slots[i].gap == (written.cues[i].start - written.cues[i - 1].end).floor_div(ticks_per_beat)
     }
-}
-
-// The slots allow just the plans that he can sing, and rate each as the song does.
-proof fn slots_pose_the_same_choice(slots: [Slot], written: Song) {
-  require stands_for(slots, written), slots.size == written.cues.size
-  claim every plan: List<Lateness> {
-    schedule.is_allowed(slots, plan) == is_singable(written, plan)
-  }
-
-  claim every plan: List<Lateness> {
-    if is_singable(written, plan) {
-      schedule.total(slots, plan, slots.size) == harmony_of(written, plan, slots.size)
-    }
-  }
 }
 
 fn slots_for(written: Song) -> List<Slot> {
