@@ -53,19 +53,38 @@ the song is refused, and the message says which signs would fit.
 
 ## What's proved, and what's tested
 
-**Proved,** for any song once it has been read:
+**Proved,** for every song that the program reads:
+- His line is exactly the chorus's notes from the start of the cue to its end, and none is held
+  across either. Reading the text, including where each bracket falls, is only tested.
 - No two signs share any lateness. Each cue gets one entrance, which is never on time, and is
   within its sign's range.
-- An entrance has every note of its cue, with the same pitch, length and syllable, and all are
-  equally late. Each line ends before the next begins, and by the end of the performance.
-- Given a harmony rating for each possible entrance, and the gaps between the cues, no allowed
-  choice of entrances has a higher total than the chosen one. The search only gives up if no choice
-  is allowed.
+- The notes that the score and the sound are given for him are all those of his lines and no
+  others, each with its pitch, length and syllable, and as late as its entrance. No two overlap.
+- A song is only refused for its cues if there's no way to sing them with one voice. Otherwise no
+  such way has a higher harmony rating against the written tune, and none that's just as good enters
+  sooner at any cue. The intervals rank as NOTES.md says, but their exact points are only tested.
+- The mixer is given every note of the chorus's and of his, at its time and for its length. So each
+  of his entrances is just its lateness after the same note in the chorus, and the recording is long
+  enough for his last note. Turning those notes into samples is only tested.
 - The scale for distance on the score and the scale for time in the sound are in exact proportion.
+  Drawing things at their places on that scale is only tested.
+- The place that's chosen for him is at least a beat from every spotlight, or else in front of the
+  stage. His excuse's is always at least a beat from them. That the drawings fit is only tested.
+- Nothing is saved to a path until it has been checked for holding the song, and found not to. The
+  proof doesn't cover another program changing that file in the meantime.
 
-**Only tested:** reading the notation, the harmony ratings themselves, the piano's chords, and
-everything about drawing and mixing. That includes keeping the spotlights empty, and putting every
-note in the files at its place on those scales: one script measures a saved score against its saved
-sound, note by note. That the same song gives the same files is tested too.
+**Checked by the compiler:** only src/main.stet can reach a file, the clock or anything else outside
+the program, and it changes files only by saving them.
 
-**Checked at run time:** that the sound fits in a WAV file, and that no output overwrites the song.
+**Only tested:**
+- Reading the notation, and choosing the entrances from the text onward, are compared with plain
+  models on generated songs. The signs that a refusal offers are tried for every pair of signs.
+- Generated scores are read back: every note's time, length, pitch and word on both staves, and each
+  spotlight, figure and ruler, with the delay that it states. A script measures the drawings'
+  outlines, to see that the spotlights are empty. Nothing tests how a viewer renders them.
+- Every frame of one short song is compared with a plain mix. A script times both the chorus and him
+  at each cue of three saved sounds, and compares that with the saved scores, to within about 2 ms.
+- The piano's chords, the voices, the captions, the report, and that two runs give the same files.
+
+**Checked at run time:** that the sound fits in a WAV file, that an output doesn't hold the song,
+and that the sound doesn't replace the score.

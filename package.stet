@@ -5,5 +5,5 @@ limits src/main.stet
   may read args
   may edit $--score, $--sound
 
-  // The other modules can't see the clock, chance or the machine, so a song always comes out the same.
+  // No other module can see the clock or the machine, so a song always comes out the same.
   only src/main may use ports
