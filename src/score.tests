@@ -35,6 +35,11 @@ test "a note's tail shows how long it lasts" {
   expect picture.notes(1).map(note => (note.start - 34, note.length, note.pitch)) == expected
 }
 
+test "a natural cancels the sharp before it, on both staves" {
+  // F# is the first beat and F the second, and he is 17 beats late.
+  expect places(draw(staged("[@ F# F ]")), "natural").map(place => place.0) == [278, 1774]
+}
+
 test "a ruler runs from each spotlight to him, and gives the delay" (
   phrases: List<Phrase>,
   tempo: Tempo,
