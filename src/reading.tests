@@ -106,7 +106,8 @@ fn tick_at(x: Int) -> Int {
   (x - 190) / 44
 }
 
-// Reads the notes of a stave, where the chorus's is 0 and his is 1.
+// Reads the notes of a stave, where the chorus's is 0 and his is 1. As in any music, an accidental
+// holds for its line or space until the next bar line, or until there's another.
 pub fn Picture.notes(self, stave: Size) -> List<PlainNote> {
   clefs = @places("clef")
   bottom_line = clefs[stave].1
@@ -114,7 +115,10 @@ pub fn Picture.notes(self, stave: Size) -> List<PlainNote> {
   // The stage is between the two, and each stave's notes and words are on its own side.
   stage_top = @of_class("ink")[0].y()
   words = @of_class("word").filter(word => (word.y() < stage_top) == (stave == 0))
-  var notes = List<PlainNote>()
+  bar_lines = @of_class("line")
+    .flat_map(path => path.strokes())
+    .filter(stroke => (stroke.top, stroke.bottom) == (bottom_line - 48, bottom_line))
+  var notes = List<PlainNote>(), in_force = Map<(Int, Int), Int>()
   for index, head in @elements {
     if head.get("class") != "note" or (head.y() < stage_top) != (stave == 0) { continue }
     parts = @elements[index..].first_items(8).filter(part => part.parent == index)
@@ -128,11 +132,15 @@ pub fn Picture.notes(self, stave: Size) -> List<PlainNote> {
     // The bottom line is E, and it's 6 from a line to the next space.
     expect (bottom_line - head.y()) % 6 == 0
     above_c = (bottom_line - head.y()) / 6 + 2
+    bar = bar_lines.count(line => line.left < head.x())
+    for (block, semitones) in [("#flat", -1), ("#natural", 0), ("#sharp", 1)] {
+      if parts.any(part => part.get("href") == block) { in_force[(bar, above_c)] = semitones }
+    }
+
     pitch = 60
       + 12 * above_c.floor_div(7)
       + [0, 2, 4, 5, 7, 9, 11][above_c.floor_mod(7)]
-      + parts.count(part => part.get("href") == "#sharp")
-      - parts.count(part => part.get("href") == "#flat")
+      + (in_force.get((bar, above_c)) else 0)
     word = words.first_where(each => each.x() == head.x())?.text else ""
     notes.push(PlainNote { start: tick_at(head.x()), length, pitch, word })
   }

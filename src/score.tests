@@ -1,7 +1,7 @@
 import ./helpers { Phrase, delayed, meaning_of, staged, written_out }
 import ./reading { Picture, Stroke }
 import ./signs { Sign }
-import ./song { Tempo }
+import ./song { Accidental, Octave, Tempo }
 
 // Finds each printing of a block, as (x, y).
 fn places(picture: Str, block: Str) -> List<(Int, Int)> { Picture(picture).places(block) }
@@ -38,6 +38,21 @@ test "a note's tail shows how long it lasts" {
 test "a natural cancels the sharp before it, on both staves" {
   // F# is the first beat and F the second, and he is 17 beats late.
   expect places(draw(staged("[@ F# F ]")), "natural").map(place => place.0) == [278, 1774]
+}
+
+// They're all Fs, so that each accidental has others to disagree with.
+test "a musician reads the pitch that's sung, after any accidentals" (
+  drawn: List<(Accidental, Octave, Bool)>,
+) {
+  var tune = "F", sung: List<Int> = [65]
+  for (accidental, octave, begins_bar) in drawn {
+    bar_line = if begins_bar { "|" } else { "" }
+    tune.add(" {bar_line} F{["b", "", "#"][Int(accidental)]}{[",", "", "'"][octave + 1]}")
+    sung.push(64 + Int(accidental) + 12 * octave)
+  }
+
+  picture = Picture(draw(staged("[@ {tune} ]")))
+  expect picture.notes(each(0, 1)).map(note => note.pitch) == sung
 }
 
 test "a ruler runs from each spotlight to him, and gives the delay" (

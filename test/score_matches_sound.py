@@ -31,12 +31,14 @@ def positions(score, block):
 def his_notes(score):
     """Returns the x and the MIDI pitch of each note on his stave, as a musician would read them."""
     bottom_line = int([use for use in score.iter(SVG + "use") if use.get("href") == "#clef"][-1].get("y"))
-    notes = []
+    notes, in_force = [], {}
     for note in score.find(f".//{SVG}g[@id='his-line']").findall(SVG + "g"):
         x, y = map(int, note.get("transform")[len("translate("):-1].split(","))
         octave, letter = divmod((bottom_line - y) // 6 + 2, 7)
-        accidental = sum({"#flat": -1, "#sharp": 1}[use.get("href")] for use in note.iter(SVG + "use"))
-        notes.append((x, 60 + 12 * octave + [0, 2, 4, 5, 7, 9, 11][letter] + accidental))
+        # His stave has no bar lines, so an accidental holds until there's another at its height.
+        for use in note.iter(SVG + "use"):
+            in_force[y] = {"#flat": -1, "#natural": 0, "#sharp": 1}[use.get("href")]
+        notes.append((x, 60 + 12 * octave + [0, 2, 4, 5, 7, 9, 11][letter] + in_force.get(y, 0)))
     return notes
 
 
