@@ -30,6 +30,8 @@
   seconds after the curtain or his last line, whichever is later.
 - A beat is 88 units on the score. In the sound, half a beat is rounded to whole frames, which
   moves the tempo by less than one part in ten thousand.
+- The score writes every sharp and flat, and a natural whenever the last note on that line or space
+  had one, even in an earlier bar.
 - If he enters exactly at a later cue, he is drawn in front of its spotlight, outside the light.
 - What detained him is drawn between the spotlight and him, unless every beat there is taken.
 - An output replaces an existing file, unless that file holds the song that's being performed.

@@ -49,9 +49,11 @@ fn caption(number: Int, entrance: Entrance, text: Str, top: Int) -> Html {
 pub fn draw(night: Performance, top: Int, left: Int, right: Int) -> (Html, Int) {
   his_stave = Stave { bottom: top + stave_bottom }
   var notes = List<Html>(), labels = List<Html>()
-  for note in night.his_notes() {
+  sung = night.his_notes()
+  accidentals = stave.accidentals(sung)
+  for index, note in sung {
     stem_end = min(his_stave.y_of(note.spelling) + 30, top + words_baseline - 18)
-    notes.push(his_stave.note(note, stem_end))
+    notes.push(his_stave.note(note, accidentals[index], stem_end))
     notes.push(stave.word(note, top + words_baseline))
   }
 

@@ -35,8 +35,9 @@ pub fn draw(written: Song, left: Int, right: Int) -> Html {
   edge = curtain_x(written)
   var parts: List<Html> = [chorus_stave.lines(left, edge)]
   for end in written.bar_ends { parts.push(chorus_stave.bar_line(end)) }
-  for note in written.notes {
-    parts.push(chorus_stave.note(note, ground - 28))
+  accidentals = stave.accidentals(written.notes)
+  for index, note in written.notes {
+    parts.push(chorus_stave.note(note, accidentals[index], ground - 28))
     parts.push(stave.word(note, ground + 31))
   }
 

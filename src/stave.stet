@@ -1,8 +1,7 @@
-// Draws notes on a stave, each at its own time. A tail shows how long a note lasts, and a sharp or
-// a flat is written at every note that has one.
+// Draws notes on a stave, each at its own time. A tail shows how long a note lasts.
 import markup
 import ./measure { x_of }
-import ./song { Note, Spelling, ticks_per_beat }
+import ./song { Accidental, Note, Spelling, ticks_per_beat }
 
 // From a line to the next space.
 const step = 6
@@ -38,16 +37,30 @@ fn ledger_lines(height: Int) -> Text {
   path
 }
 
-// Draws the note in the current color, with a stem that ends at `stem_end`.
-pub fn Stave.note(self, note: Note, stem_end: Int) -> Html {
-  y = @y_of(note.spelling)
-  tail = x_of(note.end()) - x_of(note.start) - 16
-  accidental: Html = match note.spelling.accidental {
-    :flat => "<use href='#flat'></use>"
-    :natural => ""
-    :sharp => "<use href='#sharp'></use>"
+// Returns the accidental to write at each of a stave's notes. Every sharp and flat is written, and
+// so is a natural that comes after one at the same height. Bar lines make no difference, since his
+// stave has none.
+pub fn accidentals(notes: [Note]) -> List<Accidental?> {
+  var altered = Set<Int>(), written = List<Accidental?>()
+  for note in notes {
+    height = steps_above_bottom(note.spelling)
+    if note.spelling.accidental is :natural {
+      written.push(if altered.has(height) { :natural } else { none })
+      _ = altered.swap_remove(height)
+    } else {
+      written.push(note.spelling.accidental)
+      altered.add(height)
+    }
   }
 
+  written
+}
+
+// Draws the note in the current color, with a stem that ends at `stem_end`.
+pub fn Stave.note(self, note: Note, written: Accidental?, stem_end: Int) -> Html {
+  y = @y_of(note.spelling)
+  tail = x_of(note.end()) - x_of(note.start) - 16
+  accidental: Html = if written is some(block) { "<use href='#{block}'></use>" } else { "" }
   hollow: Html = if note.length >= 2 * ticks_per_beat {
     "<ellipse class='paper' rx='5.5' ry='3' transform='rotate(-32)'></ellipse>"
   } else {

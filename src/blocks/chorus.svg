@@ -68,6 +68,7 @@
 </g>
 <path id="clef" class="line" stroke-width="3.4" filter="url(#cut)" d="M2,-6 C-9,-10 -4,-25 6,-23 C21,-20 18,1 1,0 C-17,-1 -19,-21 -5,-33 C6,-43 12,-52 7,-65 C-3,-60 -3,-48 -1,-38 L7,10 C8,22 -8,22 -7,12"></path>
 <path id="flat" fill="none" stroke="currentColor" stroke-width="2" d="M-22,-16 V6 C-10,-1 -14,-9 -22,-3"></path>
+<path id="natural" fill="none" stroke="currentColor" stroke-width="1.8" d="M-23,-14 V6 L-16,3 M-23,-3 L-16,-6 V14"></path>
 <path id="sharp" fill="none" stroke="currentColor" stroke-width="1.8" d="M-22,-10 V12 M-17,-12 V10 M-26,-2 l13,-4 M-26,6 l13,-4"></path>
 <pattern id="folds" width="66" height="400" patternUnits="userSpaceOnUse">
   <rect class="red" width="66" height="400"></rect>
