@@ -184,6 +184,12 @@ test "the title and the words can't break the picture" {
   expect picture.count("</svg>") == 1
 }
 
+test "long words on half beats aren't printed over each other" {
+  // Each is 60 wide in Liberation Serif, and their notes are 44 apart.
+  words = Picture(draw(staged("CD\nwords: brought through"))).of_class("word")
+  expect words.map(word => word.get("textLength").to_int() else 60).sum() / 2 < 44
+}
+
 test "the seed, and nothing else, varies the print" {
   expect draw(staged("seed: 2\nC D E")) == draw(staged("seed: 2\nC D E"))
   expect draw(staged("seed: 2\nC D E")) != draw(staged("seed: 3\nC D E"))
