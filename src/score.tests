@@ -1,5 +1,5 @@
 import ./helpers { Phrase, delayed, meaning_of, staged, written_out }
-import ./reading { Picture, Stroke }
+import ./reading { Element, Picture, Stroke }
 import ./signs { Sign }
 import ./song { Accidental, Octave, Tempo }
 
@@ -188,6 +188,57 @@ test "long words on half beats aren't printed over each other" {
   // Each is 60 wide in Liberation Serif, and their notes are 44 apart.
   words = Picture(draw(staged("CD\nwords: brought through"))).of_class("word")
   expect words.map(word => word.get("textLength").to_int() else 60).sum() / 2 < 44
+}
+
+// The widths were measured in a browser, in DejaVu Serif, which is a wide font. A Japanese letter
+// is as wide as the type is high.
+table Word   | text: Str    | width: Int {
+  a          | "a"          | 12
+  narrow     | "all"        | 24
+  the        | "the"        | 32
+  brus       | "Brus"       | 46
+  wow        | "WOW"        | 55
+  hum        | "mmm"        | 55
+  sweet      | "sweet"      | 57
+  through    | "through"    | 78
+  straight   | "straight,"  | 82
+  vegetables | "Vegetables" | 105
+  summer     | "été"        | 31
+  spinach    | "шпинат"     | 78
+  sprout     | "芽キャベツ" | 95
+}
+
+fn printed_width(printed: Element) -> Int {
+  word = Word.all.first_where(each => each.text == printed.text) else panic("it's a listed word")
+  printed.get("textLength").to_int() else word.width
+}
+
+test "every word is clear of the next, of the frame and of the curtain" (
+  first: (Word?, Word?),
+  more: List<(Word?, Word?)>,
+) {
+  beats = [first] + more
+  lyrics = beats.map(((one, other)) => "{one?.text else "_"} {other?.text else "_"}").join(" ")
+  picture = Picture(draw(staged("[@ {"CD ".repeat(beats.size)}]\nwords: {lyrics}")))
+  paper_width = picture.elements[0].get("width").to_int() else panic("the paper has a width")
+  curtain = picture.elements.first_where(each => each.get("id") == "curtain") else panic("it falls")
+  is_his = each(false, true)
+  stage_top = picture.of_class("ink")[0].y()
+  var clear_from = margin + 4
+  for word in picture.of_class("word").filter(word => (word.y() > stage_top) == is_his) {
+    half = printed_width(word).ceil_div(2)
+    expect clear_from < word.x() - half and half >= 6
+    clear_from = word.x() + half
+  }
+
+  expect clear_from < if is_his { paper_width - margin - 4 } else { curtain.x() }
+}
+
+test "a title of the widest letters is inside the frame" (letters: u8) {
+  // In DejaVu Serif a W of the title is 52 wide, and there's 4 between letters.
+  picture = Picture(draw(staged("title: {"W".repeat(letters)}\nC")))
+  paper_width = picture.elements[0].get("width").to_int() else panic("the paper has a width")
+  expect picture.of_class("title")[0].x() + 56 * Int(letters) < paper_width - margin - 4
 }
 
 test "the seed, and nothing else, varies the print" {
