@@ -32,6 +32,7 @@
   moves the tempo by less than one part in ten thousand.
 - The score writes every sharp and flat, and a natural whenever the last note on that line or space
   had one, even in an earlier bar.
+- A syllable that may be too wide for its place on the score is squeezed. Its note never moves.
 - If he enters exactly at a later cue, he is drawn in front of its spotlight, outside the light.
 - What detained him is drawn between the spotlight and him, unless every beat there is taken.
 - An output replaces an existing file, unless that file holds the song that's being performed.

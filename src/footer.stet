@@ -54,9 +54,9 @@ pub fn draw(night: Performance, top: Int, left: Int, right: Int) -> (Html, Int) 
   for index, note in sung {
     stem_end = min(his_stave.y_of(note.spelling) + 30, top + words_baseline - 18)
     notes.push(his_stave.note(note, accidentals[index], stem_end))
-    notes.push(stave.word(note, top + words_baseline))
   }
 
+  notes.append(stave.words(sung, top + words_baseline, left, right))
   caption_lanes = lanes.assign(caption_spans(night))
   for index, text in captions.for_entrances(night) {
     y = top + captions_top + caption_height * caption_lanes[index]

@@ -38,9 +38,9 @@ pub fn draw(written: Song, left: Int, right: Int) -> Html {
   accidentals = stave.accidentals(written.notes)
   for index, note in written.notes {
     parts.push(chorus_stave.note(note, accidentals[index], ground - 28))
-    parts.push(stave.word(note, ground + 31))
   }
 
+  parts.append(stave.words(written.notes, ground + 31, left, edge))
   for index, vegetable in cast(written.notes.size, written.seed) {
     x = x_of(written.notes[index].start) - 38
     parts.push("<use href='#chorus-{vegetable}' x='{x}' y='{ground}'></use>\n")

@@ -17,6 +17,9 @@ const stage_blocks: Html = embed "blocks/stage.svg"
 const margin = 36
 const placard_width = 600
 
+// The viewer chooses the font, so this allows for the widest letter of a wide one.
+const title_letter_width = 56
+
 // A tile of slivers, where the grain of the wood took no ink.
 fn grain(seed: Int) -> Html {
   var rng = random.new(seed), path = ""
@@ -48,7 +51,7 @@ pub fn draw(night: Performance) -> Text {
   written = night.song
   beat = x_of(ticks_per_beat) - x_of(0)
   beat_time = measure.describe(ticks_per_beat, written.tempo)
-  title_end = 100 + 46 * written.title.char_count()
+  title_end = 100 + title_letter_width * written.title.char_count()
   right = max(
     max(x_of(night.end()) + 90, procession.curtain_x(written) + placard_width + 80),
     max(title_end, footer.right_end(night)),

@@ -192,20 +192,21 @@ test "long words on half beats aren't printed over each other" {
 
 // The widths were measured in a browser, in DejaVu Serif, which is a wide font. A Japanese letter
 // is as wide as the type is high.
-table Word   | text: Str    | width: Int {
-  a          | "a"          | 12
-  narrow     | "all"        | 24
-  the        | "the"        | 32
-  brus       | "Brus"       | 46
-  wow        | "WOW"        | 55
-  hum        | "mmm"        | 55
-  sweet      | "sweet"      | 57
-  through    | "through"    | 78
-  straight   | "straight,"  | 82
-  vegetables | "Vegetables" | 105
-  summer     | "été"        | 31
-  spinach    | "шпинат"     | 78
-  sprout     | "芽キャベツ" | 95
+table Word   | text: Str               | width: Int {
+  a          | "a"                     | 12
+  narrow     | "all"                   | 24
+  the        | "the"                   | 32
+  brus       | "Brus"                  | 46
+  wow        | "WOW"                   | 55
+  hum        | "mmm"                   | 55
+  sweet      | "sweet"                 | 57
+  through    | "through"               | 78
+  straight   | "straight,"             | 82
+  vegetables | "Vegetables"            | 105
+  long_hum   | "mmmmmmmmmmmmmmmmmmmmm" | 379
+  summer     | "été"                   | 31
+  spinach    | "шпинат"                | 78
+  sprout     | "芽キャベツ"            | 95
 }
 
 fn printed_width(printed: Element) -> Int {
@@ -232,6 +233,10 @@ test "every word is clear of the next, of the frame and of the curtain" (
   }
 
   expect clear_from < if is_his { paper_width - margin - 4 } else { curtain.x() }
+}
+
+test "a word that has room keeps its own width" {
+  expect not draw(staged("[@ C D EF . G ]\nwords: Here come all the beans")).contains("textLength")
 }
 
 test "a title of the widest letters is inside the frame" (letters: u8) {

@@ -77,11 +77,37 @@ pub fn Stave.note(self, note: Note, written: Accidental?, stem_end: Int) -> Html
     """
 }
 
-// Writes the note's syllable, if it has one, with its baseline at `y`.
-pub fn word(note: Note, y: Int) -> Html {
-  syllable = note.syllable else return ""
-  hyphen = if syllable.ends_word { "" } else { "-" }
-  "<text class='word' x='{x_of(note.start)}' y='{y}'>{syllable.text}{hyphen}</text>\n"
+// The viewer chooses the font, so this is a generous guess at the width of a word's letter.
+table letter_width(letter: Char) -> Int {
+  '.' or ',' or '!' or '-' => 8
+  '\'' or '’'              => 8
+  'i' or 'j' or 'l' or 'I' => 8
+  'f' or 't'               => 8
+  'r' or 's' or 'z'        => 10
+  'm' or 'w' or 'M' or 'W' => 20
+  'a'..='z'                => 13
+  '\u{0}'..='\u{1fff}'     => 16
+  else                     => 20
+}
+
+const word_gap = 4
+
+// Writes each syllable under its note, with its baseline at `y`. One that might reach a neighbor,
+// or the x positions `left` or `right`, is squeezed to fit, since its note can't be moved.
+pub fn words(notes: [Note], y: Int, left: Int, right: Int) -> List<Html> {
+  placed = notes.filter_map(note => (x_of(note.start), try note.syllable))
+  List.filled_by(placed.size, index => {
+    (x, syllable) = placed[index]
+    from = if index == 0 { left + word_gap } else { (placed[index - 1].0 + x) / 2 }
+    to = if index == placed.size - 1 { right - word_gap } else { (x + placed[index + 1].0) / 2 }
+    room = 2 * min(x - from, to - x) - word_gap
+    text = syllable.text + if syllable.ends_word { "" } else { "-" }
+    if text.char_list().sum(letter_width) <= room {
+      "<text class='word' x='{x}' y='{y}'>{text}</text>\n"
+    } else {
+      "<text class='word' x='{x}' y='{y}' textLength='{room}' lengthAdjust='spacingAndGlyphs'>{text}</text>\n"
+    }
+  })
 }
 
 test "notes stand where a musician expects them" {
