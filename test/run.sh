@@ -12,6 +12,9 @@ cksum a.svg a.wav > first
 "$PROGRAM" perform - --score a.svg --sound a.wav < harvest.song | cmp - report
 cksum a.svg a.wav | cmp - first
 
+# A score that's sent down a pipe has nothing after it.
+"$PROGRAM" perform harvest.song --score /dev/stdout 2> err | cmp - a.svg
+
 # The song is safe under any name.
 ln -s harvest.song link
 code=0
