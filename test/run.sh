@@ -15,10 +15,31 @@ cksum a.svg a.wav | cmp - first
 # A score that's sent down a pipe has nothing after it.
 "$PROGRAM" perform harvest.song --score /dev/stdout 2> err | cmp - a.svg
 
+# Wherever an output goes, it arrives whole and alone, and the report still arrives somewhere else.
+echo '[? C ] E' > short.song
+ln -s /dev/stdout screen
+for option in --score --sound; do
+  "$PROGRAM" perform short.song "$option" saved > short.report
+  for name in /dev/stdout /dev/fd/1 screen; do
+    "$PROGRAM" perform short.song "$option" "$name" 2> err | cmp - saved
+    cmp err short.report
+  done
+  for name in /dev/stdout /dev/fd/1 screen out; do
+    "$PROGRAM" perform short.song "$option" "$name" > out 2> err
+    cmp out saved
+    cmp err short.report
+  done
+  "$PROGRAM" perform short.song "$option" /dev/fd/3 3>&1 > out | cmp - saved
+  cmp out short.report
+done
+
 # The song is safe under any name.
 ln -s harvest.song link
 code=0
 "$PROGRAM" perform - --sound link < harvest.song 2> err || code=$?
+test "$code" = 2
+code=0
+"$PROGRAM" perform harvest.song --sound /dev/stdout >> harvest.song 2> err || code=$?
 test "$code" = 2
 "$PROGRAM" example | cmp - harvest.song
 
