@@ -14,7 +14,8 @@ Build it with `stet build -o broccoli`, and then:
     ./broccoli signs
 
 The score is one long strip, so open it in a browser and scroll to the right. A mistake in a song
-exits with 1, and trouble with a file or an option exits with 2.
+exits with 1, and trouble with a file or an option exits with 2. An output may be a pipe or
+`/dev/stdout`. If it's standard output, the report goes to standard error.
 
 ## The notation
 

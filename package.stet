@@ -2,7 +2,8 @@ stet 55 sha384:26ddffcae810c9e652173bd82c143449b901fbec22662ef3d37be99e9c436ea6b
 
 // All that this program may access. If its code needs more, stet check says what to add.
 limits src/main.stet
-  may read args
+  // Standard output is only looked at, to see whether an output is going there.
+  may read args, /dev/stdout
   may edit $--score, $--sound
 
   // No other module can see the clock or the machine, so a song always comes out the same.

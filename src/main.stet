@@ -59,17 +59,15 @@ fn protect_song(output: Path?, source: [u8], option: Str) {
   }
 }
 
+fn is_standard_output(output: Path?) -> Bool {
+  output is some(path) and io.is_same_file(path, "/dev/stdout")
+}
+
 fn perform(song_path: Path?, score_path: Path?, sound_path: Path?) {
-  claim never uses files except [files.read, io.save, io.save_with]
+  claim never uses files except [files.read, io.save_or_print]
 
   // Nothing is saved to a path until it has been checked against the song that was read.
-  claim before io.save(path, _, _) {
-    any protect_song(checked, song, _) returned _ {
-      checked == path and any io.Reader.read_all(_, _) returned source { song == source }
-    }
-  }
-
-  claim before io.save_with(path, _, _) {
+  claim before io.save_or_print(path, _) {
     any protect_song(checked, song, _) returned _ {
       checked == path and any io.Reader.read_all(_, _) returned source { song == source }
     }
@@ -80,7 +78,10 @@ fn perform(song_path: Path?, score_path: Path?, sound_path: Path?) {
   night = performance.perform(notation.read_song(source))
   protect_song(score_path, source, "--score")
   protect_song(sound_path, source, "--sound")
-  if score_path is some(path) { io.save(path, score.draw(night)) }
+
+  // This is asked before saving, which would give the name to a new file.
+  is_printed = is_standard_output(score_path) or is_standard_output(sound_path)
+  if score_path is some(path) { io.save_or_print(path, add => add(score.draw(night))) }
   if sound_path is some(path) {
     // Two names can only be compared once the file exists.
     if score_path is some(other) and io.is_same_file(path, other) {
@@ -88,10 +89,15 @@ fn perform(song_path: Path?, score_path: Path?, sound_path: Path?) {
     }
 
     recording = Recording(night)
-    io.save_with(path, add => recording.write(add))
+    io.save_or_print(path, add => recording.write(add))
   }
 
-  io.write_stdout(report.write(night))
+  // An output would be spoiled by a report on the end of it.
+  if is_printed {
+    io.print_error(report.write(night).trim_suffix("\n"))
+  } else {
+    io.write_stdout(report.write(night))
+  }
 }
 
 fn run(command: Command) {
