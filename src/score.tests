@@ -121,6 +121,28 @@ test "his excuse stands between him and the light, if there's room" {
   expect places(draw(staged("[? C ]")), "detained").is_empty()
 }
 
+test "no two figures share a place, and an excuse is only left out for want of one" (
+  phrases: List<Phrase>,
+) {
+  picture = Picture(draw(staged(written_out(singable(phrases)))))
+  (lights, figures) = (picture.places("spotlight"), picture.places("broccoli"))
+  excuses = picture.places("detained").map(place => place.0)
+  standing = figures.map(place => place.0) + excuses
+  expect Set.of(standing).size == standing.size
+  for index, (light, _) in lights {
+    between = List.filled_by((figures[index].0 - light) / 88 - 1, beat => light + 88 * (beat + 1))
+    expect between.any(x => excuses.has(x))
+      or between.all(x => standing.has(x) or lights.any(other => other.0 == x))
+  }
+}
+
+test "excuses that want the same beat queue up" {
+  // The spotlights take beats 0 to 9, and he takes 17 to 26, which leaves room for seven.
+  picture = draw(staged("[@ C ] ".repeat(10)))
+  expect places(picture, "detained").map(place => (place.0 - 190) / 88).sorted()
+    == [10, 11, 12, 13, 14, 15, 16]
+}
+
 test "his stave has every note, on the paper even after the curtain" {
   picture = draw(staged("C [@ D EF ]\nwords: a late sprout-ing"))
   (_, some(his)) = picture.cut_text("id=\"his-line\"") else panic("he has a stave")
@@ -170,6 +192,19 @@ test "the captions are printed" {
 test "every sign has a block" {
   sign = each(Sign.all)
   expect stage_blocks.text().contains("id=\"detained-{sign.name}\"")
+}
+
+test "every block that's printed has been cut" {
+  // This has every accidental and, with seven notes, every vegetable.
+  picture = draw(staged("[~ F# F Bb ] C C C C"))
+  for after in picture
+      .replace("'", "\"")
+      .replace("url(#", "href=\"#")
+      .split_text("href=\"#")
+      .list()[1..] {
+    name = after[..after.find_in(ascii_set("\")")) else panic("the name ends")]
+    expect picture.contains("id=\"{name}\"")
+  }
 }
 
 test "each note of the tune is carried by one vegetable" {

@@ -87,6 +87,10 @@ test "the same song sounds the same" {
   expect listen(night) == listen(night)
 }
 
+test "the seed puts the piano out of tune in its own way" {
+  expect listen(staged("tempo: 240\nseed: 2\nC")) != listen(staged("tempo: 240\nseed: 3\nC"))
+}
+
 test "a performance that's too long for a WAV file is refused" {
   // At this tempo a beat is 88,200 frames.
   _ = Recording(staged("tempo: 30\n" + "C ".repeat(12_173)))
