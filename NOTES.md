@@ -5,6 +5,12 @@
   nothing and keeps to each sign's range, so something has to give. The entrances are chosen
   together, so that an earlier one leaves room for the next. If no choice does, the song is refused,
   and the message names the signs that would fit.
+- **Should rests at the end of a cue keep him busy?** They do: they're part of his line, so he can't
+  begin another during them. `[~ C . . . . ] [? D ]` is refused, though he'd be silent, while
+  `[~ C ] . . . . [? D ]` is sung. The alternative is to free him at the end of his last note.
+- **Should an output refuse to replace any song?** It only refuses a file that holds, byte for byte,
+  the song that's being performed. So `sed s/104/90/ a.song | broccoli perform - --score a.song`
+  loses a.song. The alternative is to refuse every file that reads as a song.
 - **What is "his line"?** It's taken to be the stretch of the chorus's tune that his cue encloses.
   The chorus sings it on time and he sings it late, which is what makes a round.
 - **What is a "seeded example song"?** It's taken to be one that the program prints for a seed.
@@ -17,13 +23,15 @@
 5. The distance from a spotlight to the green figure is exactly the delay that I hear.
 6. Every cue has a spotlight, and nobody is ever in it.
 7. The same song always gives the same score and sound, and making them never overwrites my song.
+8. A musician who reads the score sings the notes that I hear.
 
 ## Other rules
 - He is late by whole beats, and sings at the written pitch.
 - Harmony is rated against the chorus, half a beat at a time. Thirds and sixths rate highest, then
   fifths, fourths and unisons. Singing alone is neutral, and seconds, sevenths and tritones count
   against. The first half of a beat counts double. Of equally good entrances, he takes the soonest.
-- Rests at the end of his line are part of it, so he can't begin another line during them.
+- In the words, a hyphen after a syllable joins it to the next. One that stands alone or comes first
+  is ignored, so `Broc - co - li` is printed as three words.
 - A note can't be held across either end of a cue. A song needs a note, but needn't have a cue.
 - The piano picks its chords to suit both voices, and stops at the curtain.
 - In the sound, he is to the right and everyone else is in the middle. The recording ends 1.5

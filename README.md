@@ -61,18 +61,21 @@ the song is refused, and the message says which signs would fit.
   within its sign's range.
 - The notes that the score and the sound are given for him are all those of his lines and no
   others, each with its pitch, length and syllable, and as late as its entrance. No two overlap.
-- A song is only refused for its cues if there's no way to sing them with one voice. Otherwise no
-  such way has a higher harmony rating against the written tune, and none that's just as good enters
-  sooner at any cue. The intervals rank as NOTES.md says, but their exact points are only tested.
+- A song is only refused for its cues if there's no way to finish each line, with any rests at its
+  end, before the next. Otherwise no such way has a higher harmony rating against the written tune,
+  added up over all the cues, and none that's just as good enters sooner at any cue. The intervals
+  rank as NOTES.md says, but their exact points are only tested.
 - The mixer is given every note of the chorus's and of his, at its time and for its length. So each
   of his entrances is just its lateness after the same note in the chorus, and the recording is long
-  enough for his last note. Turning those notes into samples is only tested.
+  enough for his last note. Turning those notes into samples is only tested, and so is refusing a
+  sound only when it's too long.
 - The scale for distance on the score and the scale for time in the sound are in exact proportion.
   Drawing things at their places on that scale is only tested.
 - The place that's chosen for him is at least a beat from every spotlight, or else in front of the
   stage. His excuse's is always at least a beat from them. That the drawings fit is only tested.
-- Nothing is saved to a path until it has been checked for holding the song, and found not to. The
-  proof doesn't cover another program changing that file in the meantime.
+- Nothing is saved to a path until it has been checked for holding the song, and found not to. That
+  means the very bytes that were read, so a song that's altered on its way down a pipe isn't
+  protected. Nor is a file that another program changes in the meantime.
 
 **Checked by the compiler:** only src/main.stet can reach a file, the clock or anything else outside
 the program, and it changes files only by saving them.
@@ -82,10 +85,12 @@ the program, and it changes files only by saving them.
   models on generated songs. The signs that a refusal offers are tried for every pair of signs.
 - Generated scores are read back: every note's time, length, pitch and word on both staves, and each
   spotlight, figure and ruler, with the delay that it states. A script measures the drawings'
-  outlines, to see that the spotlights are empty. Nothing tests how a viewer renders them.
+  outlines, to see that the spotlights are empty. The words are checked for room against their
+  widths in one wide font. Nothing tests how a viewer renders the score.
 - Every frame of one short song is compared with a plain mix. A script times both the chorus and him
   at each cue of three saved sounds, and compares that with the saved scores, to within about 2 ms.
-- The piano's chords, the voices, the captions, the report, and that two runs give the same files.
+- The piano's chords, the voices, the captions, the report, that two runs give the same files, and
+  that an output which goes down a pipe arrives whole and alone.
 
 **Checked at run time:** that the sound fits in a WAV file, that an output doesn't hold the song,
 and that the sound doesn't replace the score.
