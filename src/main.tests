@@ -112,3 +112,30 @@ test "the score stays if the sound can't be saved" with scenarios {
     expect read_file("out.svg")?.ends_with("</svg>\n") == true
   })
 }
+
+const short_song = "tempo: 104\n[? C D E ] F G -\n"
+const draft = "title: Not Finished\n[~ C D H\n"
+
+fn refusal(message: Str) -> CommandResult {
+  CommandResult { exit_code: 2, stderr: "broccoli: {message}\n" }
+}
+
+test "a song that's altered on its way in isn't replaced by its score" with scenarios {
+  with_tool(() => {
+    write_file("a.song", short_song)
+    expect run_command("perform - --score a.song", input: short_song.replace("104", "90"))
+      == refusal("--score would overwrite a file that isn't a score")
+    expect read_file("a.song") == short_song
+    expect run_command("perform a.song").stdout
+      .starts_with("A Song for Vegetables\nThe chorus sings for 6 beats (3.46 s).\n")
+  })
+}
+
+test "a draft isn't replaced by another song's sound, and no score is saved" with scenarios {
+  with_tool(() => {
+    write_file("draft.song", draft)
+    expect run_command("perform song --score new.svg --sound draft.song")
+      == refusal("--sound would overwrite a file that isn't a sound")
+    expect read_file("draft.song") == draft and read_file("new.svg") is none
+  })
+}
