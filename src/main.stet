@@ -73,6 +73,27 @@ fn perform(song_path: Path?, score_path: Path?, sound_path: Path?) {
     }
   }
 
+  // Nothing is saved until each output's file, if it has one with anything in it, has been seen to
+  // begin as that kind of output does.
+  claim before io.save_or_print(path, _) {
+    (path == score_path or path == sound_path)
+      and every (output, signature) in [(score_path, "<svg"), (sound_path, "RIFF")] {
+        output is none or any io.stat(seen) returned found {
+          seen == output
+            and if found is some(existing) and existing.kind is :file and existing.size > 0 {
+              any io.File.read_exact(file, at, _) returned head {
+                file.name == seen.display()
+                  and at == 0
+                  and head is some(bytes)
+                  and bytes == signature.bytes
+              }
+            } else {
+              true
+            }
+        }
+      }
+  }
+
   input = io.reader_or_stdin(song_path)
   source = input.read_all()
   night = performance.perform(notation.read_song(source))

@@ -139,3 +139,57 @@ test "a draft isn't replaced by another song's sound, and no score is saved" wit
     expect read_file("draft.song") == draft and read_file("new.svg") is none
   })
 }
+
+// What may be under an output's name already, and whether each output is allowed to replace it.
+table Occupant | contents: Str?           | takes_score: Bool | takes_sound: Bool {
+  nothing      | none                     | true              | true
+  empty        | ""                       | true              | true
+  score        | "<svg xmlns=\"\"></svg>" | true              | false
+  score_stub   | "<svg"                   | true              | false
+  sound        | "RIFF\u{0}\u{1}WAVE"     | false             | true
+  sound_stub   | "RIFF"                   | false             | true
+  other_song   | "tempo: 240\n[? D ] F\n" | false             | false
+  one_note     | "C"                      | false             | false
+  unfinished   | "[~ C D H\n"             | false             | false
+  blank        | "\n"                     | false             | false
+  comment      | "# <svg RIFF\nC\n"       | false             | false
+  almost_score | "<sv"                    | false             | false
+  almost_sound | "Riff for the leeks\n"   | false             | false
+}
+
+test "both outputs replace only their own kind, or nothing at all changes" with scenarios {
+  (at_score, at_sound) = (each(Occupant.all), each(Occupant.all))
+  tune = "tempo: 240\n[? C ] E\n"
+  with_tool(() => {
+    if at_score.contents is some(text) { write_file("old.svg", text) }
+    if at_sound.contents is some(text) { write_file("old.wav", text) }
+    ended = run_command("perform - --score old.svg --sound old.wav", input: tune)
+    if at_score.takes_score and at_sound.takes_sound {
+      expect ended.exit_code == 0
+      expect ended == run_command("perform - --score new.svg --sound new.wav", input: tune)
+      expect read_file_bytes("old.svg") == read_file_bytes("new.svg")
+      expect read_file_bytes("old.wav") == read_file_bytes("new.wav")
+    } else {
+      (option, kind) = if at_score.takes_score {
+        ("--sound", "sound")
+      } else {
+        ("--score", "score")
+      }
+
+      expect ended == refusal("{option} would overwrite a file that isn't a {kind}")
+      expect read_file("old.svg") == at_score.contents and read_file("old.wav") == at_sound.contents
+    }
+  })
+}
+
+test "another song survives a failing disk" with scenarios {
+  option = each("--score", "--sound")
+  with_tool(() => {
+    write_file("other", short_song)
+    simulate(() => {
+      expect run_command("perform song {option} other").exit_code != 0
+    })
+
+    expect read_file("other") == short_song
+  })
+}

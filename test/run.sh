@@ -43,6 +43,28 @@ code=0
 test "$code" = 2
 "$PROGRAM" example | cmp - harvest.song
 
+# So is any other song, even through a stream that's appended to it.
+ln harvest.song twin
+for kind in score sound; do
+  for name in harvest.song link twin /dev/stdout /dev/fd/1 screen /dev/fd/3; do
+    code=0
+    "$PROGRAM" perform short.song "--$kind" "$name" >> harvest.song 3>> harvest.song 2> err || code=$?
+    test "$code" = 2
+    echo "broccoli: --$kind would overwrite a file that isn't a $kind" | cmp - err
+    "$PROGRAM" example | cmp - harvest.song
+  done
+done
+
+# A device and a named pipe hold nothing to lose, and a score can be appended to a score.
+"$PROGRAM" perform short.song --sound /dev/null | cmp - short.report
+mkfifo pipe
+timeout 60 cat pipe > piped.svg &
+"$PROGRAM" perform harvest.song --score pipe | cmp - report
+wait
+cmp piped.svg a.svg
+"$PROGRAM" perform harvest.song --score /dev/stdout >> piped.svg 2> err
+cat a.svg a.svg | cmp - piped.svg
+
 # A very long song has a score, and is refused a sound that no WAV file could hold.
 yes '[~ C D EF G ] [# A - . B ] C C C C' | head -n 5000 > long.song
 "$PROGRAM" perform long.song --score long.svg | grep -q 'Notes due: 35000. Notes sung: 35000.'
