@@ -8,9 +8,9 @@
 - **Should rests at the end of a cue keep him busy?** They do: they're part of his line, so he can't
   begin another during them. `[~ C . . . . ] [? D ]` is refused, though he'd be silent, while
   `[~ C ] . . . . [? D ]` is sung. The alternative is to free him at the end of his last note.
-- **Should an output refuse to replace any song?** It only refuses a file that holds, byte for byte,
-  the song that's being performed. So `sed s/104/90/ a.song | broccoli perform - --score a.song`
-  loses a.song. The alternative is to refuse every file that reads as a song.
+- **Should `--sound` look further than `RIFF`?** It doesn't, as the owner asked. No song that can be
+  performed begins with `RIFF` or `<svg`, but a draft whose first line is `RIFF FOR THE LEEKS` would
+  be replaced. The alternative is to ask for `WAVE` at its place in the header too.
 - **What is "his line"?** It's taken to be the stretch of the chorus's tune that his cue encloses.
   The chorus sings it on time and he sings it late, which is what makes a round.
 - **What is a "seeded example song"?** It's taken to be one that the program prints for a seed.
@@ -22,8 +22,10 @@
 4. No other entrances that the signs allow would harmonize better.
 5. The distance from a spotlight to the green figure is exactly the delay that I hear.
 6. Every cue has a spotlight, and nobody is ever in it.
-7. The same song always gives the same score and sound, and making them never overwrites my song.
+7. The same song always gives the same score and sound.
 8. A musician who reads the score sings the notes that I hear.
+9. Making a score or a sound never changes a song of mine, whichever song I'm performing and however
+   I feed it in.
 
 ## Other rules
 - He is late by whole beats, and sings at the written pitch.
@@ -43,7 +45,8 @@
 - A syllable that may be too wide for its place on the score is squeezed. Its note never moves.
 - If he enters exactly at a later cue, he is drawn in front of its spotlight, outside the light.
 - What detained him is drawn between the spotlight and him, unless every beat there is taken.
-- An output replaces an existing file, unless that file holds the song that's being performed.
+- If both outputs are refused, the message is about one that holds the song that's being performed,
+  or else about the score. An existing file that can't be read isn't replaced.
 - The score is saved before the sound, and stays if the sound can't be saved.
 - A song that's too long for a WAV file, at about six and three quarter hours, can still have a
   score and a report.

@@ -17,6 +17,12 @@ The score is one long strip, so open it in a browser and scroll to the right. A 
 exits with 1, and trouble with a file or an option exits with 2. An output may be a pipe or
 `/dev/stdout`. If it's standard output, the report goes to standard error.
 
+Your songs and drafts are safe from the outputs. `--score` replaces an existing file only if it's
+empty or begins with `<svg`, and `--sound` only if it's empty or begins with `RIFF`. That goes for a
+file under any name, including one that standard output is appended to. For any other file, the
+program exits with 2, saves neither output and prints no report. It looks before it saves, so a file
+that another program changes meanwhile isn't protected. Nor is one that the shell empties for `>`.
+
 ## The notation
 
     title: Are You Coming
@@ -73,9 +79,9 @@ the song is refused, and the message says which signs would fit.
   Drawing things at their places on that scale is only tested.
 - The place that's chosen for him is at least a beat from every spotlight, or else in front of the
   stage. His excuse's is always at least a beat from them. That the drawings fit is only tested.
-- Nothing is saved to a path until it has been checked for holding the song, and found not to. That
-  means the very bytes that were read, so a song that's altered on its way down a pipe isn't
-  protected. Nor is a file that another program changes in the meantime.
+- Nothing is saved until each output's file, if there is one with anything in it, has been seen to
+  begin with `<svg` for the score or `RIFF` for the sound. That a link or a stream leads to the file
+  that was looked at is only tested, and so is saving when it's allowed.
 
 **Checked by the compiler:** only src/main.stet can reach a file, the clock or anything else outside
 the program, and it changes files only by saving them.
@@ -92,5 +98,5 @@ the program, and it changes files only by saving them.
 - The piano's chords, the voices, the captions, the report, that two runs give the same files, and
   that an output which goes down a pipe arrives whole and alone.
 
-**Checked at run time:** that the sound fits in a WAV file, that an output doesn't hold the song,
-and that the sound doesn't replace the score.
+**Checked at run time:** that the sound fits in a WAV file, that an output replaces only its own
+kind of file, and that the sound doesn't replace the score.

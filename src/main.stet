@@ -59,6 +59,16 @@ fn protect_song(output: Path?, source: [u8], option: Str) {
   }
 }
 
+// An output only replaces a file that's empty, or that begins with its format's `signature`. No
+// song begins with either, and this protects a draft too, which reading it as a song would not.
+fn protect_other_files(output: Path?, signature: Str, take message: Text) {
+  path = output else return
+  existing = io.stat(path) else return
+  if existing.kind is not :file or existing.size == 0 { return }
+  head = io.open(path).read_exact(0, signature.size)
+  if head != signature.bytes { fail NameClash { message } }
+}
+
 fn is_standard_output(output: Path?) -> Bool {
   output is some(path) and io.is_same_file(path, "/dev/stdout")
 }
@@ -99,6 +109,8 @@ fn perform(song_path: Path?, score_path: Path?, sound_path: Path?) {
   night = performance.perform(notation.read_song(source))
   protect_song(score_path, source, "--score")
   protect_song(sound_path, source, "--sound")
+  protect_other_files(score_path, "<svg", "--score would overwrite a file that isn't a score")
+  protect_other_files(sound_path, "RIFF", "--sound would overwrite a file that isn't a sound")
 
   // This is asked before saving, which would give the name to a new file.
   is_printed = is_standard_output(score_path) or is_standard_output(sound_path)

@@ -2,9 +2,15 @@
 import server/scenarios { CommandResult, read_file, read_file_bytes, run_command, write_file }
 
 const scale = "title: Scale\ntempo: 120\nC | C [? C D E | F G A ] B C'\n"
+const short_song = "tempo: 104\n[? C D E ] F G -\n"
+const draft = "title: Not Finished\n[~ C D H\n"
 
 fn with_tool(scene: fn()) {
   scenarios.run(main, autostart: false, files: [("song", scale)], scene)
+}
+
+fn refusal(message: Str) -> CommandResult {
+  CommandResult { exit_code: 2, stderr: "broccoli: {message}\n" }
 }
 
 test "signs lists each sign with its range" with scenarios {
@@ -68,9 +74,9 @@ test "--sound saves a WAV file, but never over the song" with scenarios {
     expect run_command("perform song --sound out.wav") == run_command("perform song")
     expect read_file_bytes("out.wav")?.size == 44 + 4 * (220_500 + 66_150)
 
-    refusal = CommandResult { exit_code: 2, stderr: "broccoli: --sound would overwrite the song\n" }
-    expect run_command("perform song --sound ./song") == refusal
-    expect run_command("perform - --sound song", input: scale) == refusal
+    refused = refusal("--sound would overwrite the song")
+    expect run_command("perform song --sound ./song") == refused
+    expect run_command("perform - --sound song", input: scale) == refused
     expect read_file("song") == scale
   })
 }
@@ -98,11 +104,11 @@ test "the song survives a failing disk, whether an output is refused or saved" w
   })
 }
 
-test "an output replaces any other file, even one that's nearly the song" with scenarios {
+test "the song that's performed is named, whatever the other output would replace" with scenarios {
   with_tool(() => {
-    write_file("draft", scale.replace("120", "121"))
-    expect run_command("perform song --score draft").exit_code == 0
-    expect read_file("draft")?.starts_with("<svg ") == true
+    write_file("draft", draft)
+    expect run_command("perform song --score draft --sound song")
+      == refusal("--sound would overwrite the song")
   })
 }
 
@@ -111,13 +117,6 @@ test "the score stays if the sound can't be saved" with scenarios {
     expect run_command("perform song --score out.svg --sound nowhere/out.wav").exit_code == 2
     expect read_file("out.svg")?.ends_with("</svg>\n") == true
   })
-}
-
-const short_song = "tempo: 104\n[? C D E ] F G -\n"
-const draft = "title: Not Finished\n[~ C D H\n"
-
-fn refusal(message: Str) -> CommandResult {
-  CommandResult { exit_code: 2, stderr: "broccoli: {message}\n" }
 }
 
 test "a song that's altered on its way in isn't replaced by its score" with scenarios {

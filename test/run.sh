@@ -31,6 +31,7 @@ for option in --score --sound; do
   done
   "$PROGRAM" perform short.song "$option" /dev/fd/3 3>&1 > out | cmp - saved
   cmp out short.report
+  rm saved
 done
 
 # The song is safe under any name.
