@@ -32,6 +32,20 @@ test "a cue that he can't reach is refused, with the signs that would do" {
   expect delays("[& C ] D\n[# E ]") == [10, 9]
 }
 
+test "he is free during the rests at the end of a line" {
+  expect delays("[~ C D E . ] [? E D C . ] C C C C") == [4, 3]
+  expect delays("[? C D G . ] [? C E C . ] E F G -") == [2, 1]
+  expect delays("[# C D E . | . . . . ] [? G F E . ]") == [8, 3]
+  expect staged("[~ C . . ]").end() == 10
+}
+
+test "half a beat's note takes the whole beat, and a rest inside a line keeps him busy" {
+  expect staged(each("[~ C D E F. ] [? E D C . ] C C C C", "[~ C . . D ] [? E ]")) fails Mistake {
+    line_number: 1,
+    message: "he is busy with his last line until 4 beats after this cue, and facing the wrong way takes 3 at most. Move the cue, or use one of: [~ [# [& [^ [@",
+  }
+}
+
 test "in any song, he is late, complete and in one place at a time" (phrases: List<Phrase>) {
   night = staged(written_out(phrases)) catch e {
     // It takes a shorter excuse after a longer one to make a clash.
