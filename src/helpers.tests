@@ -18,6 +18,7 @@ pub table Beat | text: Str | ticks: Int {
   dotted       | "F -D'"   | 4
   run          | "AB"      | 2
   clipped      | "E."      | 2
+  broken       | "D . .E"  | 6
 }
 
 // Each note as (start, length, pitch).
@@ -34,10 +35,14 @@ fn Beat.notes(self) -> List<(Int, Int, Int)> {
     :dotted => [(0, 3, 65), (3, 1, 74)]
     :run => [(0, 1, 69), (1, 1, 71)]
     :clipped => [(0, 1, 64)]
+    :broken => [(0, 2, 62), (5, 1, 64)]
   }
 }
 
-pub data Phrase { sign: Sign?, first: Beat, more: List<Beat>, has_rest: Bool }
+pub type RestCount = Int where 0 <= it <= 8
+
+// Its beats of rest come last, and inside the brackets if it has a sign.
+pub data Phrase { sign: Sign?, first: Beat, more: List<Beat>, rests: RestCount }
 
 // Writes out a song from generated phrases. It's always well formed, but its cues may clash. Every
 // note has a word of its own.
@@ -46,7 +51,7 @@ pub fn written_out(phrases: [Phrase]) -> Text {
   for phrase in phrases {
     beats = [phrase.first] + phrase.more
     tune = beats.map(beat => beat.text).join(" ")
-    line = if phrase.has_rest { "{tune} ." } else { tune }
+    line = tune + " .".repeat(phrase.rests)
     text.add(if phrase.sign is some(sign) { "[{sign.mark} {line} ]\n" } else { "{line}\n" })
     words = List.filled_by(beats.sum(beat => beat.notes().size), at => "la{note_count + at}")
     text.add("words: {words.join(" ")}\n")
@@ -76,10 +81,12 @@ pub fn meaning_of(phrases: [Phrase]) -> PlainSong {
       now += beat.ticks
     }
 
-    if phrase.has_rest { now += 2 }
     if phrase.sign is some(sign) {
       cues.push(PlainCue { sign, start, end: now, line: copy notes[first_note..] })
     }
+
+    // His line was over with the last beat in which he sang.
+    now += 2 * phrase.rests
   }
 
   PlainSong { notes, cues, curtain: now }

@@ -48,6 +48,20 @@ test "perform reports on a song from a file or from standard input" with scenari
   })
 }
 
+test "rests on either side of a ] give the same report, score and sound" with scenarios {
+  (inside, outside) = each(
+    ("[~ C . . ]", "[~ C ] . ."),
+    ("[@ C. | .\n. ] [@ D -. . . ]", "[@ C. ] | .\n. [@ D -. . ] ."),
+  )
+  with_tool(() => {
+    ended = run_command("perform - --score in.svg --sound in.wav", input: inside)
+    expect ended.exit_code == 0
+    expect run_command("perform - --score out.svg --sound out.wav", input: outside) == ended
+    expect read_file("in.svg") == read_file("out.svg")
+    expect read_file_bytes("in.wav") == read_file_bytes("out.wav")
+  })
+}
+
 test "a mistake in the song exits with 1, and a missing file with 2" with scenarios {
   with_tool(() => {
     expect run_command("perform -", input: "C\nD ]")

@@ -74,6 +74,7 @@ spec fn opens(cue: OpenCue, notes: [Note], now: Int) -> Bool {
 spec fn closes(cue: ClosedCue, notes: [Note]) -> Bool {
   opens(cue.opening, notes, cue.end)
     and cue.opening.start < cue.end
+    and cue.end % ticks_per_beat == 0
     and cue.opening.first_note < cue.end_note <= notes.size
     and every i, note in notes {
       if i < cue.end_note { note.start + note.length <= cue.end } else { cue.end <= note.start }
@@ -160,6 +161,8 @@ fn Reader.begin_cue(edit self, mark: Str) {
 }
 
 fn Reader.end_cue(edit self) {
+  proved require @is_on_beat()
+
   opening = @open_cue.take() else fail @mistake("this ] has no cue to end")
   if opening.start == @song.curtain { fail @mistake("this cue gives him nothing to sing") }
   @closed_cues.push(ClosedCue { opening, end: @song.curtain, end_note: @song.notes.size })
@@ -228,7 +231,8 @@ fn Reader.add_line(edit self, line: Str) {
 
 fn cue_of(cue: ClosedCue, tune: Song) -> Cue {
   proved require closes(cue, tune.notes), is_melody(tune.notes, 0, tune.curtain)
-  claim result.start == cue.opening.start and result.end == cue.end
+  claim result.start == cue.opening.start and result.end <= cue.end
+  claim result.notes == tune.notes.filter(note => cue.opening.start <= note.start < cue.end)
   claim is_cue_of(result, tune.notes)
 
   Cue {

@@ -74,6 +74,16 @@ test "a song reads as it was meant, with each cue between its brackets" (phrases
     == meant.cues.map(cue => (cue.sign, cue.start, cue.end, cue.line))
 }
 
+// The report, the score and the sound are made from nothing but the song that's read.
+test "a ] can be moved past any whole beats of rest" (phrases: List<Phrase>) {
+  var text = written_out(phrases)
+  tune = read_song(text)
+  while text.contains(" . ]") {
+    text = text.replace(" . ]", " ] .")
+    expect read_song(text) == tune
+  }
+}
+
 test "a mistake in a cue is named, with its line" {
   expect complaint("C\n[~ D\nE") == "2: this cue has no ] to end it"
   expect complaint("C ]") == "1: this ] has no cue to end"

@@ -5,7 +5,8 @@ import ./harmony
 import ./notation { Mistake }
 import ./schedule { ByLateness, Slot, StillSinging }
 import ./signs { Lateness, Sign, max_lateness }
-import ./song { Cue, Note, Song, is_cue_of, is_melody, is_well_formed, ticks_per_beat }
+import ./song { Cue, Note, Song, ticks_per_beat }
+import ./song { ends_with_last_beat_of, is_cue_of, is_melody, is_well_formed }
 
 pub data Entrance {
   cue: Cue,
@@ -38,6 +39,10 @@ pub type Performance { pub readonly song: Song, pub readonly entrances: List<Ent
 pub fn Performance.end(self) -> Int {
   claim result >= @song.curtain
   claim every entrance in @entrances { entrance.cue.end + entrance.late * ticks_per_beat <= result }
+
+  // Nobody waits through a silent beat after the curtain, unless he has more to sing.
+  claim result == @song.curtain
+    or any entrance in @entrances { ends_with_last_beat_of(entrance.notes, result) }
 
   var end = @song.curtain
   for entrance in @entrances { end = max(end, entrance.end()) }
@@ -97,13 +102,15 @@ fn enter(cue: Cue, late: Lateness) -> Entrance {
 }
 
 // A plan gives a lateness for each cue. He can sing it if each is in its sign's range, and he has
-// always finished one line by the time he begins the next.
+// always finished one line's notes by the time he begins the next.
 spec fn is_singable(written: Song, plan: [Lateness]) -> Bool {
   plan.size == written.cues.size
     and every i, cue in written.cues { cue.sign.earliest <= plan[i] <= cue.sign.latest }
     and every i in 1..plan.size {
-      written.cues[i - 1].end + plan[i - 1] * ticks_per_beat
-        <= written.cues[i].start + plan[i] * ticks_per_beat
+      every note in written.cues[i - 1].notes {
+        note.start + note.length + plan[i - 1] * ticks_per_beat
+          <= written.cues[i].start + plan[i] * ticks_per_beat
+      }
     }
 }
 

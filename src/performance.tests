@@ -71,7 +71,8 @@ test "in any song, he is late, complete and in one place at a time" (phrases: Li
 
 test "a second cue is refused only if he can't reach it, and just the signs that fit are offered" {
   (first, second, gap) = (each(Sign.all), each(Sign.all), each(0..=25))
-  before = "[{first.mark} C ] {". ".repeat(gap)}"
+  rests = ". ".repeat(gap)
+  before = each("[{first.mark} C ] {rests}", "[{first.mark} C. {rests}] ")
   fitting = Sign.all.filter(sign => first.earliest <= gap + sign.latest)
   night = staged("{before}[{second.mark} E ]") catch e {
     expect not fitting.has(second)

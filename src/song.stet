@@ -71,13 +71,21 @@ pub spec fn is_melody(notes: [Note], from: Int, to: Int) -> Bool {
     }
 }
 
-// His line is just the chorus's notes between the cue's brackets, and begins with a note on a beat.
+// `end` is the end of the last beat in which any of the melody is sung.
+pub spec fn ends_with_last_beat_of(notes: [Note], end: Int) -> Bool {
+  last = notes.last() else return false
+  end % ticks_per_beat == 0 and end - ticks_per_beat < last.start + last.length <= end
+}
+
+// His line is just the chorus's notes between the cue's start and end. It begins with a note on a
+// beat, and ends with the last beat in which he sings.
 pub spec fn is_cue_of(cue: Cue, chorus: [Note]) -> Bool {
   cue.notes == chorus.filter(note => cue.start <= note.start < cue.end)
     and is_melody(cue.notes, cue.start, cue.end)
     and cue.notes.size > 0
     and cue.notes[0].start == cue.start
     and cue.start % ticks_per_beat == 0
+    and ends_with_last_beat_of(cue.notes, cue.end)
 }
 
 // Every song that the notation gives is like this.

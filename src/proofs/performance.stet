@@ -37,7 +37,7 @@ proof fn no_note_is_dropped(entrance: Entrance, chorus: [Note], sung: [Note]) {
 
 // The slots allow just the plans that he can sing, and rate each as the song does.
 proof fn slots_pose_the_same_choice(slots: [Slot], written: Song) {
-  require stands_for(slots, written), slots.size == written.cues.size
+  require is_well_formed(written), stands_for(slots, written), slots.size == written.cues.size
   claim every plan: List<Lateness> {
     schedule.is_allowed(slots, plan) == is_singable(written, plan)
   }
