@@ -5,9 +5,6 @@
   nothing and keeps to each sign's range, so something has to give. The entrances are chosen
   together, so that an earlier one leaves room for the next. If no choice does, the song is refused,
   and the message names the signs that would fit.
-- **Should rests at the end of a cue keep him busy?** They do: they're part of his line, so he can't
-  begin another during them. `[~ C . . . . ] [? D ]` is refused, though he'd be silent, while
-  `[~ C ] . . . . [? D ]` is sung. The alternative is to free him at the end of his last note.
 - **Should `--sound` look further than `RIFF`?** It doesn't, as the owner asked. No song that can be
   performed begins with `RIFF` or `<svg`, but a draft whose first line is `RIFF FOR THE LEEKS` would
   be replaced. The alternative is to ask for `WAVE` at its place in the header too.
@@ -18,7 +15,8 @@
 ## Rules that must always hold
 1. He never enters on time. He is always late by an amount that his sign allows.
 2. He never drops, changes or hurries a note, even if he has to finish alone after the curtain.
-3. He has one voice, so he finishes each line before he begins the next.
+3. He has one voice, so he finishes each line before he begins the next. A song is only refused for
+   its cues if he can't.
 4. No other entrances that the signs allow would harmonize better.
 5. The distance from a spotlight to the green figure is exactly the delay that I hear.
 6. Every cue has a spotlight, and nobody is ever in it.
@@ -26,6 +24,7 @@
 8. A musician who reads the score sings the notes that I hear.
 9. Making a score or a sound never changes a song of mine, whichever song I'm performing and however
    I feed it in.
+10. Moving a `]` past whole beats of rest changes nothing that I see or hear.
 
 ## Other rules
 - He is late by whole beats, and sings at the written pitch.

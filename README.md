@@ -56,21 +56,26 @@ that another program changes meanwhile isn't protected. Nor is one that the shel
 | `[@` | giving way to a snail | 17 to 24 |
 
 He has one voice. If a short excuse comes so soon after a long one that he must still be singing,
-the song is refused, and the message says which signs would fit.
+the song is refused, and the message says which signs would fit. His line ends with the last beat
+in which he sings, even if he sings only its first half, so `[~ C . . ]` is the same as
+`[~ C ] . .`. Rests inside a line keep him busy.
 
 ## What's proved, and what's tested
 
 **Proved,** for every song that the program reads:
-- His line is exactly the chorus's notes from the start of the cue to its end, and none is held
-  across either. Reading the text, including where each bracket falls, is only tested.
+- His line is exactly the chorus's notes between the cue's brackets, and none is held across either.
+  It ends with the last beat in which he sings. Reading the text, including where each bracket
+  falls, is only tested.
 - No two signs share any lateness. Each cue gets one entrance, which is never on time, and is
   within its sign's range.
 - The notes that the score and the sound are given for him are all those of his lines and no
   others, each with its pitch, length and syllable, and as late as its entrance. No two overlap.
-- A song is only refused for its cues if there's no way to finish each line, with any rests at its
-  end, before the next. Otherwise no such way has a higher harmony rating against the written tune,
+- A song is only refused for its cues if there's no way to finish each line's last note before the
+  next line. Otherwise no such way has a higher harmony rating against the written tune,
   added up over all the cues, and none that's just as good enters sooner at any cue. The intervals
   rank as NOTES.md says, but their exact points are only tested.
+- The performance ends at the curtain or with the last beat in which he sings, whichever is later.
+  The lengths of the sound and the score that follow from that are only tested.
 - The mixer is given every note of the chorus's and of his, at its time and for its length. So each
   of his entrances is just its lateness after the same note in the chorus, and the recording is long
   enough for his last note. Turning those notes into samples is only tested, and so is refusing a
@@ -89,6 +94,7 @@ the program, and it changes files only by saving them.
 **Only tested:**
 - Reading the notation, and choosing the entrances from the text onward, are compared with plain
   models on generated songs. The signs that a refusal offers are tried for every pair of signs.
+  Moving a `]` past rests is tried on generated songs.
 - Generated scores are read back: every note's time, length, pitch and word on both staves, and each
   spotlight, figure and ruler, with the delay that it states. A script measures the drawings'
   outlines, to see that the spotlights are empty. The words are checked for room against their

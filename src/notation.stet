@@ -57,7 +57,8 @@ fn read_syllables(words: Str) -> List<Syllable?> {
 // A cue whose ] hasn't been reached.
 data OpenCue { sign: signs.Sign, start: Int, first_note: Size, line_number: Int }
 
-// A cue's notes are copied at the very end, since their words come on a later line.
+// A cue's notes are copied at the very end, since their words come on a later line. `end` is where
+// its ] stands, which may be after his line is over.
 data ClosedCue { opening: OpenCue, end: Int, end_note: Size }
 
 // The notes from `first_note` on are those since the cue's [, and the first of them is right at it.
@@ -238,7 +239,7 @@ fn cue_of(cue: ClosedCue, tune: Song) -> Cue {
   Cue {
     sign: cue.opening.sign,
     start: cue.opening.start,
-    end: cue.end,
+    end: tune.notes[cue.end_note - 1].end().round_up(ticks_per_beat),
     notes: copy tune.notes[cue.opening.first_note..cue.end_note],
     line_number: cue.opening.line_number,
   }

@@ -61,7 +61,7 @@ test "a mistake is named, with its line" {
 test "a cue holds his line with its words, and may run over several lines" {
   tune = read_song("C [~ D -\nwords: a b\nEF .][#G]\nwords: c d e")
   expect tune.cues.map(cue => (cue.sign.mark, cue.start, cue.end, cue.line_number))
-    == [("~", 2, 10, 1), ("#", 10, 12, 3)]
+    == [("~", 2, 8, 1), ("#", 10, 12, 3)]
   expect tune.cues[0].notes == tune.notes[1..4]
   expect tune.cues[1].notes == tune.notes[4..]
   expect tune.cues[0].notes[2].syllable?.text == "d"

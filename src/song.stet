@@ -46,7 +46,7 @@ pub fn Note.end(self) -> Int { @start + @length }
 pub data Cue {
   sign: Sign,
   start: Int,
-  end: Int,
+  end: Int,  // The end of the last beat in which he sings, whatever rests come before the ].
   notes: List<Note>,  // His line, at the times when the chorus sings it.
   line_number: Int,
 }
