@@ -219,6 +219,13 @@ test "the title and the words can't break the picture" {
   expect picture.count("</svg>") == 1
 }
 
+test "hyphens are printed when they're spaced as in a hymn book" {
+  words = each("Broc - co - li", "Broc -- co -- li", "Broc -co -li")
+  picture = draw(staged("[@ C D E ]\nwords: {words}"))
+  expect Picture(picture).notes(each(0, 1)).map(note => note.word) == ["Broc-", "co-", "li"]
+  expect picture == draw(staged("[@ C D E ]\nwords: Broc-co-li"))
+}
+
 test "long words on half beats aren't printed over each other" {
   // Each is 60 wide in Liberation Serif, and their notes are 44 apart.
   words = Picture(draw(staged("CD\nwords: brought through"))).of_class("word")
