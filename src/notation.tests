@@ -56,6 +56,7 @@ test "a mistake is named, with its line" {
   expect complaint("words: la") == "1: these words have no line of tune above them"
   expect complaint("C\nwords: la\nwords: la") == "3: these words have no line of tune above them"
   expect complaint("C D\nwords: la") == "2: the words have 1 syllable, for 2 notes"
+  expect complaint("C D\nwords: - la -") == "2: the words have 1 syllable, for 2 notes"
 }
 
 test "a cue holds his line with its words, and may run over several lines" {

@@ -226,6 +226,43 @@ test "hyphens are printed when they're spaced as in a hymn book" {
   expect picture == draw(staged("[@ C D E ]\nwords: Broc-co-li"))
 }
 
+// What may be typed before, between or after syllables.
+table Spacing | text: Str | has_hyphen: Bool {
+  space       | " "       | false
+  tab         | "\t"      | false
+  tight       | "-"       | true
+  doubled     | "--"      | true
+  trailing    | "- "      | true
+  leading     | " -"      | true
+  alone       | " - "     | true
+  dash        | " -- "    | true
+  both_sides  | "- -"     | true
+  repeated    | " -\t- "  | true
+}
+
+// Each note has a syllable or a _, and then some spacing.
+data LineOfWords { opening: Spacing, notes: List<(Bool, Spacing)> } where notes.size > 0
+
+test "a syllable is printed with a hyphen just if one was typed straight after it" (
+  first: LineOfWords,
+  second: LineOfWords,
+) {
+  var text = "", expected = List<Text>()
+  for line in [first, second] {
+    text.add("[@ {"C ".repeat(line.notes.size)}]\nwords:{line.opening.text}")
+    for (has_syllable, spacing) in line.notes {
+      syllable = "la{expected.size}"
+      text.add("{if has_syllable { syllable } else { "_" }}{spacing.text}")
+      hyphen = if spacing.has_hyphen { "-" } else { "" }
+      expected.push(if has_syllable { syllable + hyphen } else { "" })
+    }
+
+    text.add("\n")
+  }
+
+  expect Picture(draw(staged(text))).notes(each(0, 1)).map(note => note.word) == expected
+}
+
 test "long words on half beats aren't printed over each other" {
   // Each is 60 wide in Liberation Serif, and their notes are 44 apart.
   words = Picture(draw(staged("CD\nwords: brought through"))).of_class("word")
