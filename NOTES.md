@@ -31,8 +31,8 @@
 - Harmony is rated against the chorus, half a beat at a time. Thirds and sixths rate highest, then
   fifths, fourths and unisons. Singing alone is neutral, and seconds, sevenths and tritones count
   against. The first half of a beat counts double. Of equally good entrances, he takes the soonest.
-- In the words, a hyphen after a syllable joins it to the next. One that stands alone or comes first
-  is ignored, so `Broc - co - li` is printed as three words.
+- A hyphen at the start of a line of words, or after `_`, is ignored. One after a line's last
+  syllable is printed, so that a word can carry on in the next line.
 - A note can't be held across either end of a cue. A song needs a note, but needn't have a cue.
 - The piano picks its chords to suit both voices, and stops at the curtain.
 - In the sound, he is to the right and everyone else is in the middle. The recording ends 1.5

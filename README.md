@@ -42,7 +42,7 @@ that another program changes meanwhile isn't protected. Nor is one that the shel
 | `CD` `-E` `.G` | Two halves of a beat. |
 | `\|` | A bar line. The end of a line is one too, and a bar can have any length. |
 | `[~ … ]` | A cue, with its sign. What it encloses is his line, which has to begin with a note. |
-| `words:` | A syllable for each note of the line above, or `_` for a note that has none. Optional. |
+| `words:` | A syllable for each note of the line above, or `_` for a note that has none. Hyphens join syllables however they're spaced, as in `Broc-co-li` or `Broc - co - li`, and never count as one. Optional. |
 | `title:` `tempo:` `seed:` | Optional. The tempo is from 30 to 240, and 104 if it's left out. The seed picks the vegetables, the captions and how the piano is out of tune. |
 | `#` at the start of a line | A comment. |
 
@@ -95,10 +95,10 @@ the program, and it changes files only by saving them.
 - Reading the notation, and choosing the entrances from the text onward, are compared with plain
   models on generated songs. The signs that a refusal offers are tried for every pair of signs.
   Moving a `]` past rests is tried on generated songs.
-- Generated scores are read back: every note's time, length, pitch and word on both staves, and each
-  spotlight, figure and ruler, with the delay that it states. A script measures the drawings'
-  outlines, to see that the spotlights are empty. The words are checked for room against their
-  widths in one wide font. Nothing tests how a viewer renders the score.
+- Generated scores are read back: every note's time, length, pitch, word and hyphen on both staves,
+  and each spotlight, figure and ruler, with the delay that it states. A script measures the
+  drawings' outlines, to see that the spotlights are empty. The words are checked for room against
+  their widths in one wide font. Nothing tests how a viewer renders the score.
 - Every frame of one short song is compared with a plain mix. A script times both the chorus and him
   at each cue of three saved sounds, and compares that with the saved scores, to within about 2 ms.
 - The piano's chords, the voices, the captions, the report, that two runs give the same files, and

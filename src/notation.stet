@@ -41,13 +41,15 @@ fn read_beat(word: Str) -> [Symbol; 2]? {
 }
 
 // Splits words at spaces and hyphens. A lone _ gives none, as its note has no syllable of its own.
+// However a hyphen is spaced, it joins the syllable just before it to the next.
 fn read_syllables(words: Str) -> List<Syllable?> {
   var syllables = List<Syllable?>()
   for word in words.words() {
-    parts = word.split('-').filter(part => not part.is_empty())
-    for index, part in parts {
-      ends_word = index == parts.size - 1 and not word.ends_with("-")
-      syllables.push(if part == "_" { none } else { Syllable { text: part, ends_word } })
+    for index, part in word.split('-').list() {
+      follows_hyphen = index > 0
+      if follows_hyphen and edit syllables.last() is some(some(before)) { before.ends_word = false }
+      if part.is_empty() { continue }
+      syllables.push(if part == "_" { none } else { Syllable { text: part, ends_word: true } })
     }
   }
 
