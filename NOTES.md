@@ -1,23 +1,16 @@
 # Notes
 
 ## Open questions
-- **What if he is still singing one line when his next entrance is due?** He has one voice, drops
-  nothing and keeps to each sign's range, so something has to give. The entrances are chosen
-  together, so that an earlier one leaves room for the next. If no choice does, the song is refused,
-  and the message names the signs that would fit.
 - **Should `--sound` look further than `RIFF`?** It doesn't, as the owner asked. No song that can be
   performed begins with `RIFF` or `<svg`, but a draft whose first line is `RIFF FOR THE LEEKS` would
   be replaced. The alternative is to ask for `WAVE` at its place in the header too.
-- **What is "his line"?** It's taken to be the stretch of the chorus's tune that his cue encloses.
-  The chorus sings it on time and he sings it late, which is what makes a round.
-- **What is a "seeded example song"?** It's taken to be one that the program prints for a seed.
 
 ## Rules that must always hold
 1. He never enters on time. He is always late by an amount that his sign allows.
 2. He never drops, changes or hurries a note, even if he has to finish alone after the curtain.
 3. He has one voice, so he finishes each line before he begins the next. A song is only refused for
    its cues if he can't.
-4. No other entrances that the signs allow would harmonize better.
+4. No other entrances that the signs allow would harmonize better in total.
 5. The distance from a spotlight to the green figure is exactly the delay that I hear.
 6. Every cue has a spotlight, and nobody is ever in it.
 7. The same song always gives the same score and sound.
@@ -27,6 +20,11 @@
 10. Moving a `]` past whole beats of rest changes nothing that I see or hear.
 
 ## Other rules
+- His line is the stretch of the chorus's tune in the brackets. The chorus sings it on time and he
+  sings it late, which is what makes a round.
+- The entrances are chosen together, for the best total, so an earlier one may give way to leave
+  room for the next. A song that one voice can't sing is refused.
+- The seeded example is the song that's printed for a seed.
 - He is late by whole beats, and sings at the written pitch.
 - Harmony is rated against the chorus, half a beat at a time. Thirds and sixths rate highest, then
   fifths, fourths and unisons. Singing alone is neutral, and seconds, sevenths and tritones count
