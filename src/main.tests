@@ -106,15 +106,16 @@ test "--score saves an SVG file, and nothing overwrites it or the song" with sce
   })
 }
 
-test "the song survives a failing disk, whether an output is refused or saved" with scenarios {
-  option = each("--score", "--sound")
+test "every song survives a failing disk, whether an output is refused or saved" with scenarios {
+  (option, name) = (each("--score", "--sound"), each("song", "other"))
   with_tool(() => {
+    write_file("other", short_song)
     simulate(() => {
-      expect run_command("perform song {option} song").exit_code != 0
+      expect run_command("perform song {option} {name}").exit_code != 0
       _ = run_command("perform song --score out.svg")
     })
 
-    expect read_file("song") == scale
+    expect read_file("song") == scale and read_file("other") == short_song
   })
 }
 
@@ -192,17 +193,5 @@ test "both outputs replace only their own kind, or nothing at all changes" with 
       expect ended == refusal("{option} would overwrite a file that isn't a {kind}")
       expect read_file("old.svg") == at_score.contents and read_file("old.wav") == at_sound.contents
     }
-  })
-}
-
-test "another song survives a failing disk" with scenarios {
-  option = each("--score", "--sound")
-  with_tool(() => {
-    write_file("other", short_song)
-    simulate(() => {
-      expect run_command("perform song {option} other").exit_code != 0
-    })
-
-    expect read_file("other") == short_song
   })
 }
