@@ -17,11 +17,11 @@ The score is one long strip, so open it in a browser and scroll to the right. A 
 exits with 1, and trouble with a file or an option exits with 2. An output may be a pipe or
 `/dev/stdout`. If it's standard output, the report goes to standard error.
 
-Your songs and drafts are safe from the outputs. `--score` replaces an existing file only if it's
-empty or begins with `<svg`, and `--sound` only if it's empty or begins with `RIFF`. That goes for a
-file under any name, including one that standard output is appended to. For any other file, the
-program exits with 2, saves neither output and prints no report. It looks before it saves, so a file
-that another program changes meanwhile isn't protected. Nor is one that the shell empties for `>`.
+To keep your songs, `--score` replaces an existing file only if it's empty or begins with `<svg`,
+and `--sound` only if it's empty or begins with `RIFF`. That goes for a file under any name,
+including one that standard output is appended to. For any other file, the program exits with 2,
+saves neither output and prints no report. It looks before it saves, so a file that another program
+changes meanwhile isn't protected. Nor is one that the shell empties for `>`.
 
 ## The notation
 
@@ -84,9 +84,9 @@ in which he sings, even if he sings only its first half, so `[~ C . . ]` is the 
   Drawing things at their places on that scale is only tested.
 - The place that's chosen for him is at least a beat from every spotlight, or else in front of the
   stage. His excuse's is always at least a beat from them. That the drawings fit is only tested.
-- Nothing is saved until each output's file, if there is one with anything in it, has been seen to
-  begin with `<svg` for the score or `RIFF` for the sound. That a link or a stream leads to the file
-  that was looked at is only tested, and so is saving when it's allowed.
+- Nothing is saved until each output's file, if it's an ordinary one with anything in it, has been
+  seen to begin with `<svg` for the score or `RIFF` for the sound. That a link or a stream leads to
+  the file that was looked at is only tested, and so is saving when it's allowed.
 
 **Checked by the compiler:** only src/main.stet can reach a file, the clock or anything else outside
 the program, and it changes files only by saving them.
