@@ -1,9 +1,8 @@
 # Notes
 
 ## Open questions
-- **Should `--sound` look further than `RIFF`?** It doesn't, as the owner asked. No song that can be
-  performed begins with `RIFF` or `<svg`, but a draft whose first line is `RIFF FOR THE LEEKS` would
-  be replaced. The alternative is to ask for `WAVE` at its place in the header too.
+- **Should a page follow a link?** `--score` does. A link under a page's name is refused, since it
+  could put two pages in one file, or a page over something else in the folder.
 
 ## Rules that must always hold
 1. He never enters on time. He is always late by an amount that his sign allows.
@@ -15,9 +14,13 @@
 6. Every cue has a spotlight, and nobody is ever in it.
 7. The same song always gives the same score and sound.
 8. A musician who reads the score sings the notes that I hear.
-9. Making a score or a sound never changes a song of mine, whichever song I'm performing and however
-   I feed it in.
+9. Making a score, a sound or pages never changes or removes a song of mine, whichever song I'm
+   performing and however I feed it in.
 10. Moving a `]` past whole beats of rest changes nothing that I see or hear.
+11. Each cue's spotlight and figure are together on exactly one page, a centimetre apart for each
+    beat that he's late.
+12. Singing through the pages and skipping the shaded beats gives every note that I hear, once, in
+    both parts.
 
 ## Other rules
 - His line is the stretch of the chorus's tune in the brackets. The chorus sings it on time and he
@@ -42,8 +45,22 @@
 - A syllable that may be too wide for its place on the score is squeezed. Its note never moves.
 - If he enters exactly at a later cue, he is drawn in front of its spotlight, outside the light.
 - What detained him is drawn between the spotlight and him, unless every beat there is taken.
-- If both outputs are refused, the message is about one that holds the song that's being performed,
-  or else about the score. An existing file that can't be read isn't replaced.
-- The score is saved before the sound, and stays if the sound can't be saved.
+- On a page, all text is at least 8 points, stays 10 mm inside the edges and covers no other text. A
+  long title is set smaller, and then squeezed.
+- Both of a page's staves have the chorus's bars. A bar that began on an earlier page has its number
+  in brackets. There are no bars after the curtain.
+- A note that's held past the end of the shaded beats is written again there, tied. A tied note
+  repeats its accidental.
+- On a page with too many cues for the usual layout, each ruler and caption takes one line, and a
+  ruler gives only the beats.
+- `--sound` looks no further than `RIFF`, so a draft that begins with those letters is replaced.
+- If the score and the sound are both refused, the message is about one that holds the song that's
+  being performed, or else about the score. An existing file that can't be read isn't replaced.
+- If the pages are refused for several reasons, the song comes first, then another output, and then
+  a file that isn't a score. A link, a folder or a pipe under a page's name isn't a score.
+- Only a name that a page could be given is a page's, so page-000.svg, page-7.svg and page-0007.svg
+  aren't. An old page that can't be read isn't removed.
+- The score is saved first, then the sound and then the pages, and what's saved stays if a later one
+  can't be. But if the sound is refused, a score isn't saved in the pages' folder.
 - A song that's too long for a WAV file, at about six and three quarter hours, can still have a
   score and a report.
