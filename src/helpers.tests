@@ -61,6 +61,15 @@ pub fn written_out(phrases: [Phrase]) -> Text {
   text
 }
 
+// Moves the signs about so that none is shorter than the one before, which is never refused.
+pub fn singable(phrases: [Phrase]) -> List<Phrase> {
+  var signs = phrases.filter_map(phrase => phrase.sign).sorted_by(sign => -sign.latest)
+  phrases.map(phrase => Phrase {
+    ..phrase,
+    sign: if phrase.sign is none { none } else { signs.pop() },
+  })
+}
+
 // A note in plain numbers, so that it can be compared with one that's read off the score.
 pub data PlainNote { start: Int, length: Int, pitch: Int, word: Text }
 

@@ -1,19 +1,10 @@
-import ./helpers { Phrase, delayed, meaning_of, staged, written_out }
+import ./helpers { Phrase, delayed, meaning_of, singable, staged, written_out }
 import ./reading { Element, Picture, Stroke }
 import ./signs { Sign }
 import ./song { Accidental, Octave, Tempo }
 
 // Finds each printing of a block, as (x, y).
 fn places(picture: Str, block: Str) -> List<(Int, Int)> { Picture(picture).places(block) }
-
-// Moves the signs about so that none is shorter than the one before, which is never refused.
-fn singable(phrases: [Phrase]) -> List<Phrase> {
-  var signs = phrases.filter_map(phrase => phrase.sign).sorted_by(sign => -sign.latest)
-  phrases.map(phrase => Phrase {
-    ..phrase,
-    sign: if phrase.sign is none { none } else { signs.pop() },
-  })
-}
 
 test "both staves read back as they're sung, and are on the paper" (phrases: List<Phrase>) {
   (night, tune) = (staged(written_out(singable(phrases))), meaning_of(phrases))

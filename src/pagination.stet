@@ -1,0 +1,59 @@
+// Breaks a performance into pages, so that each cue can be seen whole on one of them.
+import ./performance { Entrance, Performance }
+import ./song { ticks_per_beat }
+
+// A page holds 25 beats, which is one more than he can be late.
+pub const page_ticks = 25 * ticks_per_beat
+
+// A page shows the ticks `start..end`. It repeats those before `carry_on` from the page before.
+pub data Page { start: Int, carry_on: Int, end: Int }
+
+pub fn Page.has(self, tick: Int) -> Bool { @start <= tick < @end }
+
+// The page has both the spotlight and the figure.
+pub fn Page.shows_whole(self, entrance: Entrance) -> Bool {
+  @has(entrance.cue.start) and @has(entrance.start())
+}
+
+// The indexes of the entrances that have a spotlight or a figure on the page.
+pub fn Page.cues(self, entrances: [Entrance]) -> List<Int> {
+  first = entrances.partition_point(entrance => entrance.start() < @start)
+  after = entrances.partition_point(entrance => entrance.cue.start < @end)
+  List.filled_by(after - first, offset => first + offset)
+}
+
+// If he's on his way at a break, returns the earliest spotlight that he has yet to answer.
+fn waiting_spotlight(night: Performance, tick: Int) -> Int? {
+  arrived = night.entrances.partition_point(entrance => entrance.start() < tick)
+  next = try night.entrances.get(arrived)
+  if next.cue.start < tick { next.cue.start } else { none }
+}
+
+fn page_end(night: Performance, bar_lines: Set<Int>, start: Int, finish: Int) -> Int {
+  if finish <= start + page_ticks { return finish }
+  for beats in reverse 1..page_ticks / ticks_per_beat + 1 {
+    tick = start + beats * ticks_per_beat
+    is_break = tick >= night.song.curtain or bar_lines.has(tick)
+    if is_break and waiting_spotlight(night, tick) is none { return tick }
+  }
+
+  start + page_ticks
+}
+
+pub fn paginate(night: Performance) -> List<Page> {
+  (bar_lines, finish) = (Set.of(night.song.bar_ends), night.end())
+  var pages = List<Page>(), carry_on = 0
+  while carry_on < finish {
+    start = waiting_spotlight(night, carry_on) else carry_on
+    end = page_end(night, bar_lines, start, finish)
+    pages.push(Page { start, carry_on, end })
+    carry_on = end
+  }
+
+  pages
+}
+
+// The number of the page that shows the entrance whole. It's the first to reach his figure.
+pub fn whole_on(pages: [Page], entrance: Entrance) -> Int {
+  1 + pages.partition_point(page => page.end <= entrance.start())
+}
