@@ -36,6 +36,11 @@ fn grain(seed: Int) -> Html {
     """
 }
 
+// The inks and the blocks, which the pages are printed from too.
+pub fn blocks(seed: Int) -> Html {
+  "{style}<defs>\n{chorus_blocks}{stage_blocks}{grain(seed)}</defs>\n"
+}
+
 // The last caption is pinned to the curtain.
 fn placard(night: Performance) -> Html {
   """
@@ -63,9 +68,7 @@ pub fn draw(night: Performance) -> Text {
   page: Html = """
     <svg xmlns="http://www.w3.org/2000/svg" width="{width}" height="{height}" viewBox="0 0 {width} {height}">
     <title>{written.title}</title>
-    {style}<defs>
-    {chorus_blocks}{stage_blocks}{grain(written.seed)}</defs>
-    <rect class="paper" width="{width}" height="{height}"></rect>
+    {blocks(written.seed)}<rect class="paper" width="{width}" height="{height}"></rect>
     <text class="title" x="66" y="91">{written.title}</text>
     <text class="remark" x="{80 + beat}" y="124">is {beat_time}, for the punctual and for the Broccoli alike.</text>
     <path class="line" stroke-width="2" d="M68,112 v12 v-6 h{beat} v-6 v12"></path>

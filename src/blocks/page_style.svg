@@ -1,0 +1,3 @@
+<style>
+  .paper { fill: #ffffff }
+</style>

@@ -1,0 +1,58 @@
+// The score again, as A4 pages to hand to the class.
+import markup
+import ./lettering { Style }
+import ./measure
+import ./pagination { Page }
+import ./paper { left, right, top }
+import ./performance { Performance }
+import ./score
+import ./song { Song, ticks_per_beat }
+
+const page_style: Html = embed "blocks/page_style.svg"
+
+const header_bottom = 122
+const largest_title = 46
+
+// The page number and the legend share a corner with this width.
+const corner_width = 600
+
+// What's worked out once for all the pages.
+pub type Booklet { night: read Performance, pub readonly pages: List<Page>, blocks: Html }
+
+pub fn Booklet.new(night: Performance) -> Booklet {
+  Booklet { night, pages: pagination.paginate(night), blocks: score.blocks(night.song.seed) }
+}
+
+// A long title is set smaller, and then squeezed.
+fn title(written: Song) -> Html {
+  room = right - left - corner_width - 70
+  sizes = List.filled_by(largest_title - lettering.smallest, step => largest_title - step)
+  size = sizes.first_where(each => Style.song_title.width(written.title, each) <= room)
+  Style.song_title.set(written.title, left + 24, top + 46, room, size else lettering.smallest)
+}
+
+fn Booklet.header(self, number: Int) -> Html {
+  legend = "A centimetre is {measure.describe(ticks_per_beat, @night.song.tempo)}."
+  Html.join([
+    title(@night.song),
+    Style.page_number.set("Page {number} of {@pages.size}", right - 20, top + 26, corner_width),
+    Style.legend.set(legend, right - 20, top + 54, corner_width),
+    "<path class='line' stroke-width='4' d='M{left},{header_bottom} H{right}'></path>\n",
+  ])
+}
+
+// Draws the page with this number, counting from 1.
+pub fn Booklet.draw(self, number: Int) -> Text {
+  bottom = header_bottom
+  sheet: Html = """
+    <svg xmlns="http://www.w3.org/2000/svg" width="297mm" height="210mm" viewBox="{paper.view_box}">
+    <title>{@night.song.title}, page {number}</title>
+    {@blocks}{page_style}<rect class="paper" x="-56" y="-33" width="2613.6" height="1848"></rect>
+    {@header(number)}
+    <rect class="line" stroke-width="6" x="{left}" y="{top}" width="{right - left}" height="{bottom - top}"></rect>
+    <rect fill="url(#grain)" x="{left}" y="{top}" width="{right - left}" height="{bottom - top}"></rect>
+    </svg>
+
+    """
+  sheet.xml()
+}

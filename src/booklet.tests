@@ -1,0 +1,80 @@
+import ./helpers { Phrase, singable, staged, written_out }
+import ./reading { Element, Picture, Stroke }
+
+fn drawn(song: Str) -> List<Picture> {
+  night = staged(song)
+  booklet = Booklet(night)
+  List.filled_by(booklet.pages.size, index => Picture(booklet.draw(index + 1)))
+}
+
+fn texts(picture: Picture, class: Str) -> List<Text> {
+  picture.of_class(class).map(element => element.text)
+}
+
+fn whole_number(element: Element, attribute: Str) -> Int {
+  element.get(attribute).to_int() else panic("{attribute} is a whole number")
+}
+
+// The room that a text takes, with a little to spare above and below its letters.
+fn box_of(text: Element) -> Stroke {
+  (width, size) = (whole_number(text, "textLength"), whole_number(text, "font-size"))
+  anchors = ["start", "middle", "end"]
+  from = text.x() - width * (anchors.find(text.get("text-anchor")) else panic("it's anchored")) / 2
+  Stroke {
+    left: from,
+    top: text.y() - size * 9 / 10,
+    right: from + width,
+    bottom: text.y() + size / 4,
+  }
+}
+
+// The sheet runs from -56, -33 and is 2613.6 by 1848, and 10 mm is 88. The frame's line is 6 wide.
+fn expect_tidy(picture: Picture) {
+  frame = picture.of_class("line").last_where(each => each.name == "rect") else panic("it's framed")
+  (frame_right, frame_bottom) =
+    (frame.x() + whole_number(frame, "width"), frame.y() + whole_number(frame, "height"))
+  expect frame.x() - 3 >= -56 + 88 and frame_right + 3 <= -56 + 2613 - 88
+  expect frame.y() - 3 >= -33 + 88 and frame_bottom + 3 <= -33 + 1848 - 88
+
+  var boxes = List<Stroke>()
+  for text in picture.elements.filter(each => each.name == "text") {
+    box = box_of(text)
+    expect whole_number(text, "font-size") * 720 >= 8 * 88 * 254 / 10
+    expect frame.x() < box.left <= box.right < frame_right
+    expect frame.y() < box.top and box.bottom < frame_bottom
+    expect boxes.all(
+      other => other.right <= box.left
+        or box.right <= other.left
+        or other.bottom <= box.top
+        or box.bottom <= other.top
+    )
+    boxes.push(box)
+  }
+}
+
+test "a page is a white sheet of A4, on which a beat's 88 units are 10 mm" {
+  svg = Booklet(staged("C")).draw(1)
+  sheet = Picture(svg).elements[0]
+  expect svg.starts_with("<svg ") and svg.contains(".paper \{ fill: #ffffff }")
+  expect (sheet.get("width"), sheet.get("height")) == ("297mm", "210mm")
+  expect sheet.get("viewBox") == "-56 -33 {F64(297 * 88) / 10.0} {210 * 88 / 10}"
+}
+
+test "each page has the title and its number" {
+  pages = drawn("title: Peas & <b>\ntempo: 80\n" + "C ".repeat(51))
+  expect pages.flat_map(page => texts(page, "page_number"))
+    == ["Page 1 of 3", "Page 2 of 3", "Page 3 of 3"]
+  expect pages.all(page => texts(page, "song_title") == ["Peas &amp; &lt;b&gt;"])
+  expect texts(pages[0], "legend") == ["A centimetre is 1 beat (0.75 s)."]
+}
+
+test "a title of any length is printed whole, and has room" {
+  words = each("W", "i", "芽", "Late ").repeat(each(0, 1, 36, 37, 70, 2000))
+  page = drawn("title: {words}\nC")[0]
+  expect texts(page, "song_title") == [words.trim()]
+  expect_tidy(page)
+}
+
+test "no text covers other text, or leaves the frame" (phrases: List<Phrase>) {
+  for page in drawn(written_out(singable(phrases))) { expect_tidy(page) }
+}
