@@ -2,25 +2,38 @@
 import markup
 import ./lettering { Style }
 import ./measure
+import ./page_stage
 import ./pagination { Page }
-import ./paper { left, right, top }
+import ./paper { Spacing, left, right, top }
 import ./performance { Performance }
 import ./score
 import ./song { Song, ticks_per_beat }
+import ./stage { Blocking }
 
 const page_style: Html = embed "blocks/page_style.svg"
 
 const header_bottom = 122
+const stage_top = 458
 const largest_title = 46
 
 // The page number and the legend share a corner with this width.
 const corner_width = 600
 
 // What's worked out once for all the pages.
-pub type Booklet { night: read Performance, pub readonly pages: List<Page>, blocks: Html }
+pub type Booklet {
+  night: read Performance,
+  pub readonly pages: List<Page>,
+  blocks: Html,
+  blocking: List<Blocking>,
+}
 
 pub fn Booklet.new(night: Performance) -> Booklet {
-  Booklet { night, pages: pagination.paginate(night), blocks: score.blocks(night.song.seed) }
+  Booklet {
+    night,
+    pages: pagination.paginate(night),
+    blocks: score.blocks(night.song.seed),
+    blocking: stage.block(night.entrances),
+  }
 }
 
 // A long title is set smaller, and then squeezed.
@@ -41,18 +54,33 @@ fn Booklet.header(self, number: Int) -> Html {
   ])
 }
 
+// Draws all that's under the header, and returns it with its bottom.
+fn Booklet.body(self, page: Page, spacing: Spacing) -> (Html, Int) {
+  page_stage.draw(@night, @blocking, @pages, page, stage_top + spacing.gap, spacing)
+}
+
+// Two of the excuses have words cut in them, which on a page would be too small to read.
+fn enlarge_excuses(svg: Str) -> Text {
+  enlarged = "font-size=\"{lettering.smallest}\" lengthAdjust=\"spacingAndGlyphs\" textLength="
+  svg
+    .replace(`<text x="3" y="-75" font-size="12"`, `<text x="3" y="-72" ` + enlarged + `"68"`)
+    .replace(`<text y="-87" font-size="15"`, `<text y="-85" ` + enlarged + `"60"`)
+}
+
 // Draws the page with this number, counting from 1.
 pub fn Booklet.draw(self, number: Int) -> Text {
-  bottom = header_bottom
+  page = @pages[number - 1]
+  roomy = @body(page, :roomy)
+  (body, bottom) = if roomy.1 <= paper.bottom { roomy } else { @body(page, :crowded) }
   sheet: Html = """
     <svg xmlns="http://www.w3.org/2000/svg" width="297mm" height="210mm" viewBox="{paper.view_box}">
     <title>{@night.song.title}, page {number}</title>
     {@blocks}{page_style}<rect class="paper" x="-56" y="-33" width="2613.6" height="1848"></rect>
-    {@header(number)}
+    {@header(number)}{body}
     <rect class="line" stroke-width="6" x="{left}" y="{top}" width="{right - left}" height="{bottom - top}"></rect>
     <rect fill="url(#grain)" x="{left}" y="{top}" width="{right - left}" height="{bottom - top}"></rect>
     </svg>
 
     """
-  sheet.xml()
+  enlarge_excuses(sheet.xml())
 }

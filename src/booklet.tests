@@ -1,5 +1,6 @@
 import ./helpers { Phrase, singable, staged, written_out }
 import ./reading { Element, Picture, Stroke }
+import ./signs { Sign }
 
 fn drawn(song: Str) -> List<Picture> {
   night = staged(song)
@@ -77,4 +78,85 @@ test "a title of any length is printed whole, and has room" {
 
 test "no text covers other text, or leaves the frame" (phrases: List<Phrase>) {
   for page in drawn(written_out(singable(phrases))) { expect_tidy(page) }
+}
+
+// The cue's number that each spotlight or figure carries, and its x.
+fn numbered(picture: Picture, block: Str) -> Map<Int, Int> {
+  Map.of(picture.places(block), ((x, y)) => {
+    [badge] = picture.of_class("cue_number")
+        .filter(each => each.x() == x and y - 140 < each.y() < y)
+      else panic("it carries one number")
+    (badge.text.to_int() else panic("it's a number"), x)
+  })
+}
+
+// Each ruler, as its long edge and the label that's in it or under it.
+fn rulers(picture: Picture) -> List<(Stroke, Text)> {
+  picture.of_class("ruler").map(ruler => {
+    edge = ruler.strokes()[0]
+    [label] = picture.of_class("ruler_label").filter(
+      each => each.x() == (edge.left + edge.right) / 2 and edge.top < each.y() < edge.top + 30
+    ) else panic("it has one label")
+    (edge, label.text)
+  })
+}
+
+fn expect_each_cue_whole_once(song: Str) {
+  pages = drawn(song)
+  (lights, figures) =
+    (pages.map(page => numbered(page, "spotlight")), pages.map(page => numbered(page, "broccoli")))
+  measured = pages.map(page => rulers(page))
+  for index, entrance in staged(song).entrances {
+    cue = index + 1
+    [whole] = List
+        .filled_by(pages.size, at => at)
+        .filter(at => lights[at].has(cue) and figures[at].has(cue))
+      else panic("one page has cue {cue} whole")
+    expect figures[whole].get(cue) == lights[whole].get(cue).map(x => x + 88 * entrance.late)
+    for at in 0..pages.size {
+      if not lights[at].has(cue) and not figures[at].has(cue) { continue }
+      ends = (lights[at].get(cue) else (left + 16), figures[at].get(cue) else (right - 16))
+      [(_, label)] = measured[at].filter(((edge, _)) => (edge.left, edge.right) == ends)
+        else panic("cue {cue} has one ruler")
+      if at == whole {
+        expect label.starts_with("{entrance.late} beat")
+      } else {
+        expect label == "see page {whole + 1}"
+      }
+    }
+  }
+
+  // Each block is under 88 wide. He is under 140 tall, and the pool of light reaches 12 below it.
+  for page in pages {
+    for (x, y) in page.places("broccoli") + page.places("detained") {
+      expect page.places("spotlight")
+        .all(light => (light.0 - x).abs() >= 88 or y - 140 > light.1 + 12)
+    }
+  }
+}
+
+test "each cue is whole on one page, which its other rulers name" (phrases: List<Phrase>) {
+  expect_each_cue_whole_once(written_out(singable(phrases)))
+}
+
+test "a ruler may be cut off at either end" {
+  // The spotlights are at beats 1 and 13, and the figures at 14 and 27.
+  pages = drawn(
+    "[^ C D E F ] | G - G - | A A G - | [^ F F E E ] | D D C - | G G F F | E E D - | C D E F | G - G - | C - - -"
+  )
+  expect pages.map(page => texts(page, "ruler_label"))
+    == [["13 beats (7.50 s)", "see page 2"], ["see page 1", "14 beats (8.08 s)"], []]
+  expect pages[1].places("detained-scenery").map(place => place.0) == [190 + 7 * 88]
+}
+
+test "there's room for a cue on every beat" {
+  song = "[{each(Sign.all).mark} C ] ".repeat(30)
+  expect_each_cue_whole_once(song)
+  for page in drawn(song) { expect_tidy(page) }
+}
+
+test "the words that are cut in the blocks are 8 points too" {
+  svg = Booklet(staged("C")).draw(1)
+  expect svg.count("<text ") == svg.count("font-size=\"25\"") + 1
+  expect svg.count("<text ") == svg.count("textLength=")
 }

@@ -11,6 +11,8 @@ pub table Style | anchor: Str | weight: Str | slant: Str {
   song_title    | "start"     | "bold"      | "normal"
   page_number   | "end"       | "bold"      | "normal"
   legend        | "end"       | "normal"    | "italic"
+  cue_number    | "middle"    | "bold"      | "normal"
+  ruler_label   | "middle"    | "normal"    | "italic"
 }
 
 // Roughly how wide a letter is in a book font, in hundredths of the font's size.

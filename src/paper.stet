@@ -13,3 +13,9 @@ pub const top = 59
 pub const bottom = 1723
 
 pub fn x_on(page: Page, tick: Int) -> Int { measure.x_of(tick - page.start) }
+
+// A page can have 25 rulers one above another, or 24 captions, though not both at once.
+pub table Spacing | gap: Int | ruler_height: Int {
+  roomy           | 8        | 56
+  crowded         | 0        | 28
+}

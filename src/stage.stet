@@ -13,7 +13,7 @@ const apron = 350
 const ruler_height = 44
 
 // Where he and his excuse stand for one entrance.
-data Blocking { is_on_apron: Bool, excuse_tick: Int? }
+pub data Blocking { is_on_apron: Bool, excuse_tick: Int? }
 
 // The tick is at least a beat from every cue.
 spec fn is_unlit(entrances: [Entrance], tick: Int) -> Bool {
@@ -36,7 +36,7 @@ spec fn keeps_out_of_light(entrances: [Entrance], entrance: Entrance, blocking: 
 // them either share a beat or don't touch. If he arrives just as a later cue's spotlight comes on,
 // he stands in front of it, on the apron. His excuse takes the free beat that's nearest halfway,
 // and is left to the caption if there's none.
-fn block(entrances: [Entrance]) -> List<Blocking> {
+pub fn block(entrances: [Entrance]) -> List<Blocking> {
   proved require every entrance in entrances { entrance.cue.start % ticks_per_beat == 0 }
   claim result.size == entrances.size
   claim every i, blocking in result { keeps_out_of_light(entrances, entrances[i], blocking) }

@@ -1,3 +1,4 @@
 <style>
   .paper { fill: #ffffff }
+  .ruler_label { fill: #ffffff }
 </style>

@@ -1,0 +1,142 @@
+// A page's share of the stage, with a number on each spotlight and figure.
+import markup
+import ./lanes { Span }
+import ./lettering { Style }
+import ./measure
+import ./pagination { Page }
+import ./paper { Spacing, left, right, x_on }
+import ./performance { Entrance, Performance }
+import ./song { Tempo, ticks_per_beat }
+import ./stage { Blocking }
+
+const floor_depth = 182
+const apron_depth = 156
+
+// A badge is narrower than a beat, however many cues there are.
+fn badge(cue_number: Int, x: Int, y: Int) -> Html {
+  width = min(Style.cue_number.width("{cue_number}"), 70)
+  """
+    <rect class="paper carved" x="{x - width / 2 - 7}" y="{y - 22}" width="{width + 14}" height="28" rx="6"></rect>
+    {Style.cue_number.set("{cue_number}", x, y, width)}
+    """
+}
+
+// A ruler that's cut off runs on to the frame.
+fn reach(page: Page, entrance: Entrance) -> Span {
+  Span {
+    left: if page.has(entrance.cue.start) { x_on(page, entrance.cue.start) } else { left + 16 },
+    right: if page.has(entrance.start()) { x_on(page, entrance.start()) } else { right - 16 },
+  }
+}
+
+// It has a notch for each beat, and an arrowhead where it's cut off.
+fn ruler(page: Page, entrance: Entrance, y: Int) -> Html {
+  span = reach(page, entrance)
+  var path = "M{span.left},{y} H{span.right}"
+  for (tick, x, barb) in [
+    (entrance.cue.start, span.left, 12),
+    (entrance.start(), span.right, -12),
+  ] {
+    path.add(
+      if page.has(tick) {
+        " M{x},{y - 12} v18"
+      } else {
+        " M{x + barb},{y - 7} L{x},{y} L{x + barb},{y + 7}"
+      }
+    )
+  }
+
+  (first, end) = (max(entrance.cue.start, page.start), min(entrance.start(), page.end))
+  for tick in first..end by ticks_per_beat { path.add(" M{x_on(page, tick)},{y} v-6") }
+  "<path class='ruler' d='{path}'></path>\n"
+}
+
+fn delay(entrance: Entrance, tempo: Tempo, spacing: Spacing) -> Text {
+  match spacing {
+    :roomy => measure.describe(entrance.start() - entrance.cue.start, tempo)
+    :crowded => entrance.late.with_noun("beat", "beats")
+  }
+}
+
+// The label goes under the ruler, or on a crowded page in a gap in it.
+fn label(text: Str, span: Span, y: Int, spacing: Spacing) -> Html {
+  (middle, length) = ((span.left + span.right) / 2, span.right - span.left)
+  if spacing is :roomy {
+    return Style.ruler_label.set(text, middle, y + 29, length + 60)
+  }
+
+  width = min(Style.ruler_label.width(text), length - 24)
+  """
+    <rect class="ink" x="{middle - width / 2 - 4}" y="{y - 8}" width="{width + 8}" height="16"></rect>
+    {Style.ruler_label.set(text, middle, y + 8, width)}
+    """
+}
+
+fn rulers(
+  night: Performance,
+  pages: [Page],
+  page: Page,
+  top: Int,
+  spacing: Spacing,
+) -> (List<Html>, Int) {
+  entrances = page.cues(night.entrances).map(index => night.entrances[index])
+  spans = entrances.map(entrance => reach(page, entrance))
+  ruler_lanes = lanes.assign(spans)
+  var parts = List<Html>()
+  for at, entrance in entrances {
+    y = top + 13 + spacing.ruler_height * ruler_lanes[at]
+    text = if page.shows_whole(entrance) {
+      delay(entrance, night.song.tempo, spacing)
+    } else {
+      "see page {pagination.whole_on(pages, entrance)}"
+    }
+
+    parts.extend([ruler(page, entrance, y), label(text, spans[at], y, spacing)])
+  }
+
+  (parts, top + spacing.ruler_height * lanes.count(ruler_lanes))
+}
+
+// Draws the stage from `top` down, and returns it with its bottom. Everyone stands just where they
+// do on the strip.
+pub fn draw(
+  night: Performance,
+  blocking: [Blocking],
+  pages: [Page],
+  page: Page,
+  top: Int,
+  spacing: Spacing,
+) -> (Html, Int) {
+  floor = top + floor_depth + spacing.gap
+  var parts = List<Html>(), front = floor + 16
+  for index in page.cues(night.entrances) {
+    entrance = night.entrances[index]
+    if page.has(entrance.cue.start) {
+      x = x_on(page, entrance.cue.start)
+      parts.push("<use href='#spotlight' x='{x}' y='{floor}'></use>\n")
+      parts.push(badge(index + 1, x, floor - 100))
+    }
+
+    if blocking[index].excuse_tick is some(tick) and page.has(tick) {
+      sign = entrance.cue.sign
+      parts.push("<use href='#detained-{sign}' x='{x_on(page, tick)}' y='{floor}'></use>\n")
+    }
+
+    if page.has(entrance.start()) {
+      x = x_on(page, entrance.start())
+      feet = floor + if blocking[index].is_on_apron { apron_depth } else { 0 }
+      parts.push("<use href='#broccoli' x='{x}' y='{feet}'></use>\n")
+      parts.push(badge(index + 1, x, feet - 20))
+      front = max(front, feet + 3)
+    }
+  }
+
+  (measured, rulers_bottom) = rulers(night, pages, page, front + spacing.gap, spacing)
+  bottom = rulers_bottom + spacing.gap
+  picture: Html = """
+    <rect class="ink" x="{left}" y="{top}" width="{right - left}" height="{bottom - top}"></rect>
+    <rect fill="url(#boards)" width="{right - left}" height="44" transform="translate({left},{floor - 24})"></rect>
+    {parts}{measured}
+    """
+  (picture, bottom)
+}
