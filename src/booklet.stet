@@ -3,9 +3,11 @@ import markup
 import ./lettering { Style }
 import ./measure
 import ./page_stage
+import ./page_staves { Part }
 import ./pagination { Page }
 import ./paper { Spacing, left, right, top }
 import ./performance { Performance }
+import ./procession { Vegetable }
 import ./score
 import ./song { Song, ticks_per_beat }
 import ./stage { Blocking }
@@ -25,6 +27,9 @@ pub type Booklet {
   pub readonly pages: List<Page>,
   blocks: Html,
   blocking: List<Blocking>,
+  company: List<Vegetable>,
+  chorus: Part,
+  his: Part,
 }
 
 pub fn Booklet.new(night: Performance) -> Booklet {
@@ -33,6 +38,9 @@ pub fn Booklet.new(night: Performance) -> Booklet {
     pages: pagination.paginate(night),
     blocks: score.blocks(night.song.seed),
     blocking: stage.block(night.entrances),
+    company: procession.cast(night.song.notes.size, night.song.seed),
+    chorus: Part(night.song.notes),
+    his: Part(night.his_notes()),
   }
 }
 
@@ -56,7 +64,14 @@ fn Booklet.header(self, number: Int) -> Html {
 
 // Draws all that's under the header, and returns it with its bottom.
 fn Booklet.body(self, page: Page, spacing: Spacing) -> (Html, Int) {
-  page_stage.draw(@night, @blocking, @pages, page, stage_top + spacing.gap, spacing)
+  chorus_bottom = stage_top + spacing.gap
+  chorus = page_staves.chorus(@night.song, @chorus, @company, page, chorus_bottom)
+  (dark_stage, stage_bottom) =
+    page_stage.draw(@night, @blocking, @pages, page, chorus_bottom, spacing)
+  his_top = stage_bottom + 2 * spacing.gap
+  his = page_staves.his(@night.song, @his, page, his_top)
+  his_bottom = his_top + page_staves.his_height + spacing.gap
+  ("{dark_stage}{chorus}{his}", his_bottom)
 }
 
 // Two of the excuses have words cut in them, which on a page would be too small to read.

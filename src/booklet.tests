@@ -1,4 +1,4 @@
-import ./helpers { Phrase, singable, staged, written_out }
+import ./helpers { Phrase, PlainNote, delayed, meaning_of, singable, staged, written_out }
 import ./reading { Element, Picture, Stroke }
 import ./signs { Sign }
 
@@ -159,4 +159,107 @@ test "the words that are cut in the blocks are 8 points too" {
   svg = Booklet(staged("C")).draw(1)
   expect svg.count("<text ") == svg.count("font-size=\"25\"") + 1
   expect svg.count("<text ") == svg.count("textLength=")
+}
+
+// The ticks at which a stave's ties begin, and those at which they end. One that comes from off the
+// page begins before tick 0.
+fn ties(picture: Picture, stave: Size) -> (List<Int>, List<Int>) {
+  stage_y = picture.of_class("ink")[0].y()
+  ends = picture.of_class("tie").filter_map(tie => {
+    steps = tie.get("d").trim_prefix("M").replace(",", " ").words().map(step => step.to_int())
+    [some(from), some(y), _, _, some(to), ..] = steps else panic("it's a curve")
+    if (y < stage_y) == (stave == 0) { ((from - 192).floor_div(44), (to - 188) / 44) } else { none }
+  })
+
+  (ends.map(end => end.0), ends.map(end => end.1))
+}
+
+// What a singer sings who goes through the pages, holds tied notes and skips the repeated beats.
+fn sung_from(song: Str, stave: Size) -> List<PlainNote> {
+  breaks = pagination.paginate(staged(song))
+  var sung = List<PlainNote>(), is_held = false
+  for at, page in drawn(song) {
+    (start, carry_on) = (breaks[at].start, breaks[at].carry_on)
+    (tied_on, tied_back) = ties(page, stave)
+    for note in page.notes(stave).filter(note => start + note.start >= carry_on) {
+      expect tied_back.has(note.start) == is_held
+      if is_held {
+        edit held = sung[sung.size - 1]
+        expect (note.pitch, note.word) == (held.pitch, "")
+        expect held.start + held.length == start + note.start
+        held.length += note.length
+      } else {
+        sung.push(PlainNote { ..note, start: start + note.start })
+      }
+
+      is_held = tied_on.has(note.start)
+    }
+  }
+
+  expect not is_held
+  sung
+}
+
+test "singing through the pages gives every note once, in both parts" (phrases: List<Phrase>) {
+  (song, tune) = (written_out(singable(phrases)), meaning_of(phrases))
+  entrances = staged(song).entrances
+  his = List.filled_by(tune.cues.size, at => delayed(tune.cues[at].line, entrances[at].late))
+  expect sung_from(song, 0) == tune.notes
+  expect sung_from(song, 1) == his.flat_map(line => line)
+}
+
+test "a note can be held over several pages, and its pitch can be read on each" {
+  (spelled, pitch) = each(("F#", 66), ("Fb", 64), ("F", 65))
+  song = "F# [@ {spelled} {"- ".repeat(70)}F ]\nwords: a long one"
+  (stave, start) = each((0, 2), (1, 2 + 2 * staged(song).entrances[0].late))
+  expect sung_from(song, stave).last_items(2) == [
+    PlainNote { start, length: 142, pitch, word: "long" },
+    PlainNote { start: start + 142, length: 2, pitch: 65, word: "one" },
+  ]
+}
+
+test "a note that's held through the repeated beats is shown again where the singers carry on" {
+  // The second page goes back to beat 21, and they carry on at beat 26.
+  song = "C ".repeat(20) + "[^ C Bb - - - - - ]\nwords: " + "_ ".repeat(21) + "long"
+  expect drawn(song)[1].notes(0).map(note => (note.start, note.length, note.pitch, note.word))
+    == [(0, 2, 60, ""), (2, 8, 70, "long"), (10, 4, 70, "")]
+  expect sung_from(song, 0).last() == PlainNote { start: 42, length: 12, pitch: 70, word: "long" }
+}
+
+test "both staves have clefs, bar lines and bar numbers, even after the curtain" {
+  pages = drawn("C D | {"E ".repeat(27)} | F | G [@ {"A ".repeat(12)}]")
+  stave = each(0, 1)
+  bars = pages.map(page => {
+    bottom_line = page.places("clef")[stave].1
+    lines = page.of_class("line")
+      .flat_map(path => path.strokes())
+      .filter(stroke => (stroke.top, stroke.bottom) == (bottom_line - 48, bottom_line))
+    names = page.of_class("bar_number").filter(name => name.y() == bottom_line - 85)
+    (
+      lines.map(line => (line.left - 160) / 88),
+      names.map(name => ((name.x() - 182) / 88, name.text)),
+    )
+  })
+
+  expect bars == [
+    ([2], [(0, "1")]),
+    ([], [(0, "2")]),
+    ([2, 3, 16], [(0, "(2)"), (2, "3"), (3, "4"), (16, "after the curtain")]),
+    ([], [(0, "after the curtain")]),
+  ]
+}
+
+test "each note is carried by the vegetable that has it on the strip" {
+  song = "C D E F | ".repeat(7)
+  carriers = (drawn(song) + [Picture(score.draw(staged(song)))]).map(
+    each => each.elements
+      .map(use => copy use.get("href"))
+      .filter(name => name.starts_with("#chorus-"))
+  )
+  expect carriers[0].size == 24 and carriers[0] + carriers[1] == carriers[2]
+}
+
+test "long words on half beats have room, on both staves" {
+  song = "[? {"CD ".repeat(30)}]\nwords: {"Vegetables mmmmmmmmmmmmmmmmmmmmm ".repeat(30)}"
+  for page in drawn(song) { expect_tidy(page) }
 }

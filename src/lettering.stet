@@ -13,6 +13,8 @@ pub table Style | anchor: Str | weight: Str | slant: Str {
   legend        | "end"       | "normal"    | "italic"
   cue_number    | "middle"    | "bold"      | "normal"
   ruler_label   | "middle"    | "normal"    | "italic"
+  bar_number    | "start"     | "normal"    | "italic"
+  syllable      | "middle"    | "normal"    | "normal"
 }
 
 // Roughly how wide a letter is in a book font, in hundredths of the font's size.

@@ -6,16 +6,16 @@ import ./measure { x_of }
 import ./song { Song }
 import ./stave { Stave }
 
-const chorus_stave = Stave { bottom: 232 }
+pub const chorus_stave = Stave { bottom: 232 }
 const top = 140
-const ground = 418
+pub const ground = 418
 pub const bottom = 464
 
 // Each of these is cut in blocks/chorus.svg.
-type Vegetable = carrot | turnip | onion | leek | beetroot | aubergine | potato
+pub type Vegetable = carrot | turnip | onion | leek | beetroot | aubergine | potato
 
 // Gives each note a vegetable, and never the same one as the note before.
-fn cast(count: Size, seed: Int) -> List<Vegetable> {
+pub fn cast(count: Size, seed: Int) -> List<Vegetable> {
   var rng = random.new(seed), company = List<Vegetable>()
   while company.size < count {
     var troupe = copy Vegetable.all[..]

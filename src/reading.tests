@@ -114,7 +114,9 @@ pub fn Picture.notes(self, stave: Size) -> List<PlainNote> {
 
   // The stage is between the two, and each stave's notes and words are on its own side.
   stage_top = @of_class("ink")[0].y()
-  words = @of_class("word").filter(word => (word.y() < stage_top) == (stave == 0))
+  words = (@of_class("word") + @of_class("syllable")).filter(
+    word => (word.y() < stage_top) == (stave == 0)
+  )
   bar_lines = @of_class("line")
     .flat_map(path => path.strokes())
     .filter(stroke => (stroke.top, stroke.bottom) == (bottom_line - 48, bottom_line))

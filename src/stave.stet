@@ -92,16 +92,27 @@ table letter_width(letter: Char) -> Int {
 
 const word_gap = 4
 
-// Writes each syllable under its note, with its baseline at `y`. One that might reach a neighbor,
-// or the x positions `left` or `right`, is squeezed to fit, since its note can't be moved.
-pub fn words(notes: [Note], y: Int, left: Int, right: Int) -> List<Html> {
+// A syllable is centered on `x`, and may be as wide as `room`.
+pub data WordPlace { text: Text, x: Int, room: Int }
+
+// Puts each syllable under its note, with room to stop short of its neighbors, and of the x
+// positions `left` and `right`.
+pub fn word_places(notes: [Note], left: Int, right: Int) -> List<WordPlace> {
   placed = notes.filter_map(note => (x_of(note.start), try note.syllable))
   List.filled_by(placed.size, index => {
     (x, syllable) = placed[index]
     from = if index == 0 { left + word_gap } else { (placed[index - 1].0 + x) / 2 }
     to = if index == placed.size - 1 { right - word_gap } else { (x + placed[index + 1].0) / 2 }
-    room = 2 * min(x - from, to - x) - word_gap
     text = syllable.text + if syllable.ends_word { "" } else { "-" }
+    WordPlace { text, x, room: 2 * min(x - from, to - x) - word_gap }
+  })
+}
+
+// Writes the syllables with their baseline at `y`. One that might not have room is squeezed to fit,
+// since its note can't be moved.
+pub fn words(notes: [Note], y: Int, left: Int, right: Int) -> List<Html> {
+  word_places(notes, left, right).map(place => {
+    WordPlace { text, x, room } = place
     if text.char_list().sum(letter_width) <= room {
       "<text class='word' x='{x}' y='{y}'>{text}</text>\n"
     } else {

@@ -1,0 +1,141 @@
+// A page's two staves: the procession's above the stage, and his own below it.
+import markup
+import ./excerpt { Piece }
+import ./lettering { Style }
+import ./measure { x_of }
+import ./pagination { Page }
+import ./paper { left, right, x_on }
+import ./procession { Vegetable, chorus_stave, ground }
+import ./song { Accidental, Note, Song }
+import ./stave { Stave }
+
+// These are measured down from the top of his part.
+const his_stave_bottom = 106
+const his_words_baseline = 185
+pub const his_height = 192
+
+// A bar's number is this far above the bottom line, which clears the highest note.
+const number_height = 85
+
+const curtain_top = 256
+
+// All that one voice sings. The accidentals are chosen for the whole part, so they're right for a
+// singer who has come from the page before, whatever beats are skipped.
+pub type Part { notes: List<Note>, accidentals: List<Accidental?> }
+
+pub fn Part.new(take notes: List<Note>) -> Part {
+  accidentals = stave.accidentals(notes)
+  Part { notes, accidentals }
+}
+
+// A stave stops just past its last note's tail.
+fn stave_end(page: Page) -> Int { x_on(page, page.end) - 14 }
+
+// What to write at each bar that begins on the page, and at the one that's under way as it starts.
+fn bar_names(written: Song, page: Page) -> List<(Int, Text)> {
+  var names = List<(Int, Text)>(), tick = page.start
+  for bar in written.bar_ends.partition_point(end => end <= page.start)..written.bar_ends.size {
+    if tick >= page.end { return names }
+    begins_here = tick == if bar == 0 { 0 } else { written.bar_ends[bar - 1] }
+    names.push((tick, if begins_here { "{bar + 1}" } else { "({bar + 1})" }))
+    tick = written.bar_ends[bar]
+  }
+
+  if tick < page.end { names.push((tick, "after the curtain")) }
+  names
+}
+
+// Draws the stave with its clef, its bar lines and their numbers.
+fn ruled(on: Stave, written: Song, page: Page) -> Html {
+  var parts: List<Html> = [on.lines(left, stave_end(page))]
+  for end in written.bar_ends[written.bar_ends.partition_point(end => end <= page.start)..] {
+    if end > page.end { break }
+    parts.push(on.bar_line(end - page.start))
+  }
+
+  names = bar_names(written, page)
+  for at, (tick, name) in names {
+    x = x_on(page, tick) - 8
+    until = if names.get(at + 1) is some((next, _)) { x_on(page, next) - 36 } else { right - 8 }
+    parts.push(Style.bar_number.set(name, x, on.bottom - number_height, until - x))
+  }
+
+  Html.join(parts)
+}
+
+// Arches over the notes at height `y`.
+fn tie(from: Int, to: Int, y: Int) -> Html {
+  middle = (from + to) / 2
+  "<path class='tie' d='M{from},{y - 10} Q{middle},{y - 32} {to},{y - 10} Q{middle},{y - 25} {from},{y - 10}Z'></path>\n"
+}
+
+// The piece's note, at its time on the page.
+fn placed(piece: Piece, page: Page) -> Note {
+  Note { ..piece.note, start: piece.note.start - page.start }
+}
+
+// A tie within the page is drawn by the piece before it.
+fn Part.draw_piece(self, piece: Piece, page: Page, on: Stave, stem_end: Int) -> Html {
+  note = placed(piece, page)
+  (x, y) = (x_of(note.start), on.y_of(note.spelling))
+  var parts: List<Html> = [on.note(note, @accidentals[piece.index], stem_end)]
+  if piece.is_tied_back and note.start == 0 { parts.push(tie(x - 80, x - 2, y)) }
+  if piece.is_tied_on { parts.push(tie(x + 2, x_of(note.end()) - 2, y)) }
+  Html.join(parts)
+}
+
+fn words(pieces: [Piece], page: Page, y: Int, until: Int) -> List<Html> {
+  places = stave.word_places(pieces.map(piece => placed(piece, page)), left, until)
+  places.map(place => Style.syllable.set(place.text, place.x, y, place.room))
+}
+
+// It hangs below the stave, so that a page which is all after the curtain still has both staves.
+fn curtain(edge: Int, bottom: Int) -> Html {
+  """
+    <g id="curtain" transform="translate({edge},{curtain_top})">
+    <rect class="carved" fill="url(#folds)" width="{right - edge}" height="{bottom - curtain_top}"></rect>
+    <rect fill="url(#valance)" width="{right - edge}" height="60"></rect></g>
+
+    """
+}
+
+// Draws the procession down to `bottom`. `company` has a vegetable for each of the part's notes.
+pub fn chorus(written: Song, part: Part, company: [Vegetable], page: Page, bottom: Int) -> Html {
+  has_curtain = written.curtain <= page.end
+  edge = if not has_curtain {
+    right
+  } else if written.curtain > page.start {
+    x_on(page, written.curtain) - 14
+  } else {
+    left
+  }
+
+  pieces = excerpt.on_page(part.notes, page)
+  var parts = pieces.map(piece => part.draw_piece(piece, page, chorus_stave, ground - 28))
+  parts.append(words(pieces, page, ground + 31, edge))
+  for piece in pieces {
+    x = x_on(page, piece.note.start) - 38
+    parts.push("<use href='#chorus-{company[piece.index]}' x='{x}' y='{ground}'></use>\n")
+  }
+
+  if has_curtain { parts.push(curtain(edge, bottom)) }
+  """
+    <rect fill="url(#fields)" width="{edge - left}" height="130" transform="translate({left},{ground - 130})"></rect>
+    <path class="line" stroke-width="5" d="M{left},{ground + 2} H{edge}"></path>
+    {ruled(chorus_stave, written, page)}{parts}
+    """
+}
+
+pub fn his(written: Song, part: Part, page: Page, top: Int) -> Html {
+  (on, baseline) = (Stave { bottom: top + his_stave_bottom }, top + his_words_baseline)
+  pieces = excerpt.on_page(part.notes, page)
+  notes = pieces.map(piece => {
+    part.draw_piece(piece, page, on, min(on.y_of(piece.note.spelling) + 30, baseline - 19))
+  })
+
+  """
+    {ruled(on, written, page)}<g id="his-line" color="#2b7031">
+    {notes}{words(pieces, page, baseline, right)}</g>
+
+    """
+}
