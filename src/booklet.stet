@@ -1,7 +1,9 @@
 // The score again, as A4 pages to hand to the class.
 import markup
+import ./captions
 import ./lettering { Style }
 import ./measure
+import ./page_captions { Caption }
 import ./page_stage
 import ./page_staves { Part }
 import ./pagination { Page }
@@ -30,6 +32,7 @@ pub type Booklet {
   company: List<Vegetable>,
   chorus: Part,
   his: Part,
+  excuses: List<Text>,
 }
 
 pub fn Booklet.new(night: Performance) -> Booklet {
@@ -41,6 +44,7 @@ pub fn Booklet.new(night: Performance) -> Booklet {
     company: procession.cast(night.song.notes.size, night.song.seed),
     chorus: Part(night.song.notes),
     his: Part(night.his_notes()),
+    excuses: captions.for_entrances(night),
   }
 }
 
@@ -62,6 +66,17 @@ fn Booklet.header(self, number: Int) -> Html {
   ])
 }
 
+fn Booklet.foot(self, page: Page, from: Int, spacing: Spacing) -> (Html, Int) {
+  shown = page.whole_cues(@night.entrances).map(index => Caption {
+    cue_number: index + 1,
+    entrance: @night.entrances[index],
+    text: @excuses[index],
+  })
+
+  closing = if @pages.last() == page { captions.for_ending(@night) } else { none }
+  page_captions.draw(shown, closing, from, spacing)
+}
+
 // Draws all that's under the header, and returns it with its bottom.
 fn Booklet.body(self, page: Page, spacing: Spacing) -> (Html, Int) {
   chorus_bottom = stage_top + spacing.gap
@@ -71,7 +86,8 @@ fn Booklet.body(self, page: Page, spacing: Spacing) -> (Html, Int) {
   his_top = stage_bottom + 2 * spacing.gap
   his = page_staves.his(@night.song, @his, page, his_top)
   his_bottom = his_top + page_staves.his_height + spacing.gap
-  ("{dark_stage}{chorus}{his}", his_bottom)
+  (foot, bottom) = @foot(page, his_bottom + spacing.gap, spacing)
+  ("{dark_stage}{chorus}{his}{foot}", bottom + spacing.gap + 4)
 }
 
 // Two of the excuses have words cut in them, which on a page would be too small to read.

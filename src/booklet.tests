@@ -263,3 +263,40 @@ test "long words on half beats have room, on both staves" {
   song = "[? {"CD ".repeat(30)}]\nwords: {"Vegetables mmmmmmmmmmmmmmmmmmmmm ".repeat(30)}"
   for page in drawn(song) { expect_tidy(page) }
 }
+
+test "a caption is on the page that has its cue whole, and the closing one on the last" (
+  phrases: List<Phrase>,
+) {
+  song = written_out(singable(phrases))
+  (night, pages) = (staged(song), drawn(song))
+  expect pages.flat_map(page => texts(page, "caption")) == captions.for_entrances(night)
+  for at, page in pages {
+    figures = numbered(page, "broccoli")
+    whole = numbered(page, "spotlight").keys().filter(cue => figures.has(cue))
+    expect texts(page, "cue_heading")
+      == whole.map(cue => "Cue {cue}: {night.song.cues[cue - 1].sign.reason}")
+    expect texts(page, "closing")
+      == if at == pages.size - 1 { [copy captions.for_ending(night)] } else { [] }
+  }
+}
+
+type Run = Int where 0 <= it <= 26
+
+// Every beat is a cue, so this gives the most rulers and captions that a page can have.
+test "crowded pages are tidy, whatever mix of delays they have" (
+  runs: [(Sign, Run); 3],
+  bars: Bool,
+) {
+  cues = runs
+    .sorted_by(run => run.0.latest)
+    .map(((sign, count)) => "[{sign.mark} C ] {if bars { "|" } else { "" }} ".repeat(count))
+  for page in drawn("C " + cues.join("")) { expect_tidy(page) }
+}
+
+test "the fullest page still fits" {
+  // Thirds tempt him to be the full 24 beats late, which gives 25 rows of rulers.
+  song = "[@ C ] ".repeat(24) + "[@ E ] ".repeat(24) + "[@ G ] ".repeat(24) + "E ".repeat(24)
+  pages = drawn(song)
+  expect pages.map(page => Set.of(rulers(page).map(ruler => ruler.0.top)).size).max() == 25
+  for page in pages { expect_tidy(page) }
+}

@@ -16,7 +16,9 @@ const caption_height = 68
 // The viewer chooses the font, so this is a generous guess at the width of a caption's letter.
 const letter_width = 11
 
-fn heading(number: Int, entrance: Entrance) -> Text { "Cue {number}: {entrance.cue.sign.reason}" }
+pub fn heading(number: Int, entrance: Entrance) -> Text {
+  "Cue {number}: {entrance.cue.sign.reason}"
+}
 
 // Each caption hangs under its cue's spotlight.
 fn caption_spans(night: Performance) -> List<Span> {

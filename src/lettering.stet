@@ -15,6 +15,10 @@ pub table Style | anchor: Str | weight: Str | slant: Str {
   ruler_label   | "middle"    | "normal"    | "italic"
   bar_number    | "start"     | "normal"    | "italic"
   syllable      | "middle"    | "normal"    | "normal"
+  sign          | "middle"    | "bold"      | "normal"
+  cue_heading   | "start"     | "bold"      | "normal"
+  caption       | "start"     | "normal"    | "italic"
+  closing       | "start"     | "bold"      | "italic"
 }
 
 // Roughly how wide a letter is in a book font, in hundredths of the font's size.

@@ -22,6 +22,10 @@ pub fn Page.cues(self, entrances: [Entrance]) -> List<Int> {
   List.filled_by(after - first, offset => first + offset)
 }
 
+pub fn Page.whole_cues(self, entrances: [Entrance]) -> List<Int> {
+  @cues(entrances).filter(index => @shows_whole(entrances[index]))
+}
+
 // If he's on his way at a break, returns the earliest spotlight that he has yet to answer.
 fn waiting_spotlight(night: Performance, tick: Int) -> Int? {
   arrived = night.entrances.partition_point(entrance => entrance.start() < tick)

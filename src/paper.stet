@@ -14,8 +14,9 @@ pub const bottom = 1723
 
 pub fn x_on(page: Page, tick: Int) -> Int { measure.x_of(tick - page.start) }
 
-// A page can have 25 rulers one above another, or 24 captions, though not both at once.
-pub table Spacing | gap: Int | ruler_height: Int {
-  roomy           | 8        | 56
-  crowded         | 0        | 28
+// He has one voice, and is never more than 24 beats late. So a page's rows of rulers and its
+// captions come to 26 at most, and the crowded spacing has just enough room for that.
+pub table Spacing | gap: Int | ruler_height: Int | caption_height: Int {
+  roomy           | 8        | 56                | 68
+  crowded         | 0        | 28                | 28
 }

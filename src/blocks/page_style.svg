@@ -1,5 +1,5 @@
 <style>
   .paper { fill: #ffffff }
-  .ruler_label { fill: #ffffff }
+  .ruler_label, .sign { fill: #ffffff }
   .tie { fill: currentColor; stroke: currentColor }
 </style>
