@@ -57,7 +57,12 @@ fn title(written: Song) -> Html {
 }
 
 fn Booklet.header(self, number: Int) -> Html {
-  legend = "A centimetre is {measure.describe(ticks_per_beat, @night.song.tempo)}."
+  legend = if @pages[number - 1].repeats() {
+    "Skip the shaded beats, and carry on at the red arrow."
+  } else {
+    "A centimetre is {measure.describe(ticks_per_beat, @night.song.tempo)}."
+  }
+
   Html.join([
     title(@night.song),
     Style.page_number.set("Page {number} of {@pages.size}", right - 20, top + 26, corner_width),
@@ -86,8 +91,9 @@ fn Booklet.body(self, page: Page, spacing: Spacing) -> (Html, Int) {
   his_top = stage_bottom + 2 * spacing.gap
   his = page_staves.his(@night.song, @his, page, his_top)
   his_bottom = his_top + page_staves.his_height + spacing.gap
+  shade = page_staves.shade(page, header_bottom, his_bottom)
   (foot, bottom) = @foot(page, his_bottom + spacing.gap, spacing)
-  ("{dark_stage}{chorus}{his}{foot}", bottom + spacing.gap + 4)
+  ("{dark_stage}{chorus}{his}{shade}{foot}", bottom + spacing.gap + 4)
 }
 
 // Two of the excuses have words cut in them, which on a page would be too small to read.

@@ -174,14 +174,30 @@ fn ties(picture: Picture, stave: Size) -> (List<Int>, List<Int>) {
   (ends.map(end => end.0), ends.map(end => end.1))
 }
 
-// What a singer sings who goes through the pages, holds tied notes and skips the repeated beats.
+// How many ticks are shaded. The shade begins and ends where bar lines would, and ends at the
+// marks.
+fn shaded_ticks(picture: Picture) -> Int {
+  marks = picture.of_class("carry-on").map(mark => mark.strokes()[0].left)
+  [shade] = picture.of_class("shade") else {
+    expect marks.is_empty()
+    return 0
+  }
+
+  width = whole_number(shade, "width")
+  expect shade.x() == 160 and marks == [160 + width, 160 + width]
+  expect picture.places("clef").all(clef => 0 < clef.1 - shade.y() < whole_number(shade, "height"))
+  width / 44
+}
+
+// What a singer sings who goes through the pages, holds tied notes and skips the shaded beats.
 fn sung_from(song: Str, stave: Size) -> List<PlainNote> {
   breaks = pagination.paginate(staged(song))
   var sung = List<PlainNote>(), is_held = false
   for at, page in drawn(song) {
-    (start, carry_on) = (breaks[at].start, breaks[at].carry_on)
+    shaded = shaded_ticks(page)
+    start = (breaks.get(at - 1)?.end else 0) - shaded
     (tied_on, tied_back) = ties(page, stave)
-    for note in page.notes(stave).filter(note => start + note.start >= carry_on) {
+    for note in page.notes(stave).filter(note => note.start >= shaded) {
       expect tied_back.has(note.start) == is_held
       if is_held {
         edit held = sung[sung.size - 1]
@@ -224,6 +240,12 @@ test "a note that's held through the repeated beats is shown again where the sin
   expect drawn(song)[1].notes(0).map(note => (note.start, note.length, note.pitch, note.word))
     == [(0, 2, 60, ""), (2, 8, 70, "long"), (10, 4, 70, "")]
   expect sung_from(song, 0).last() == PlainNote { start: 42, length: 12, pitch: 70, word: "long" }
+}
+
+test "the beats that a page repeats are shaded, and it says what to do about them" {
+  pages = drawn("C ".repeat(20) + "[^ C Bb - - - - - ]")
+  expect pages.map(shaded_ticks) == [0, 10]
+  expect texts(pages[1], "legend") == ["Skip the shaded beats, and carry on at the red arrow."]
 }
 
 test "both staves have clefs, bar lines and bar numbers, even after the curtain" {

@@ -41,11 +41,25 @@ fn bar_names(written: Song, page: Page) -> List<(Int, Text)> {
     tick = written.bar_ends[bar]
   }
 
-  if tick < page.end { names.push((tick, "after the curtain")) }
+  // This is wider than a beat, so it keeps clear of the mark for carrying on.
+  if tick < page.end { names.push((max(tick, page.carry_on), "after the curtain")) }
   names
 }
 
-// Draws the stave with its clef, its bar lines and their numbers.
+// A red line with an arrow, which stands where a bar line would.
+fn carry_on_mark(on: Stave, page: Page) -> Html {
+  (x, y) = (x_on(page, page.carry_on) - 30, on.bottom - number_height - 20)
+  "<path class='carry-on' d='M{x},{on.bottom + 56} V{y} L{x + 16},{y + 11} L{x},{y + 22}'></path>\n"
+}
+
+// Shades the beats that the page repeats, between the heights `from` and `to`.
+pub fn shade(page: Page, from: Int, to: Int) -> Html {
+  if not page.repeats() { return "" }
+  width = x_on(page, page.carry_on) - x_of(0)
+  "<rect class='shade' x='{x_of(0) - 30}' y='{from}' width='{width}' height='{to - from}'></rect>\n"
+}
+
+// Draws the stave with its clef, its bar lines and their numbers, and any mark for carrying on.
 fn ruled(on: Stave, written: Song, page: Page) -> Html {
   var parts: List<Html> = [on.lines(left, stave_end(page))]
   for end in written.bar_ends[written.bar_ends.partition_point(end => end <= page.start)..] {
@@ -60,6 +74,7 @@ fn ruled(on: Stave, written: Song, page: Page) -> Html {
     parts.push(Style.bar_number.set(name, x, on.bottom - number_height, until - x))
   }
 
+  if page.repeats() { parts.push(carry_on_mark(on, page)) }
   Html.join(parts)
 }
 

@@ -8,6 +8,8 @@ pub const page_ticks = 25 * ticks_per_beat
 // A page shows the ticks `start..end`. It repeats those before `carry_on` from the page before.
 pub data Page { start: Int, carry_on: Int, end: Int }
 
+pub fn Page.repeats(self) -> Bool { @start < @carry_on }
+
 pub fn Page.has(self, tick: Int) -> Bool { @start <= tick < @end }
 
 // The page has both the spotlight and the figure.
