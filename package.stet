@@ -4,7 +4,7 @@ stet 55 sha384:26ddffcae810c9e652173bd82c143449b901fbec22662ef3d37be99e9c436ea6b
 limits src/main.stet
   // Standard output is only looked at, to see whether an output is going there.
   may read args, /dev/stdout
-  may edit $--score, $--sound
+  may edit $--score, $--sound, $--pages
 
   // No other module can see the clock or the machine, so a song always comes out the same.
   only src/main may use ports

@@ -1,9 +1,14 @@
 // The command line. This is the only module that reads or writes anything.
+part page_folder
+
 import cli
+import file_details
 import io
 import printf
+import ./booklet { Booklet }
 import ./example
 import ./notation { Mistake }
+import ./page_names
 import ./performance
 import ./report
 import ./score
@@ -20,6 +25,7 @@ type Command =
 data Outputs {
   score: cli.File?,  // save the score, as SVG
   sound: cli.File?,  // save the sound, as WAV
+  pages: cli.File?,  // save the score as A4 pages, each an SVG
 }
 
 data Example {
@@ -27,13 +33,17 @@ data Example {
 }
 
 Command is cli.Cli
-Outputs is cli.Cli { score as "--score FILE", sound as "--sound FILE" }
+
+Outputs is cli.Cli {
+  score as "--score FILE", sound as "--sound FILE", pages as "--pages FOLDER"
+}
+
 Example is cli.Cli { seed as "--seed N" }
 
 // An output was given a name that's needed for something else.
 data NameClash { message: Text }
 
-// Only `perform` changes any file, and it only does that by saving its two outputs.
+// Only `perform` changes any file, and it only does that by saving its outputs.
 claim never uses files except [files.read, perform]
 
 // Goes by what the file holds, which also protects a song that came in through standard input.
@@ -73,8 +83,8 @@ fn is_standard_output(output: Path?) -> Bool {
   output is some(path) and io.is_same_file(path, "/dev/stdout")
 }
 
-fn perform(song_path: Path?, score_path: Path?, sound_path: Path?) {
-  claim never uses files except [files.read, io.save_or_print]
+fn perform(song_path: Path?, score_path: Path?, sound_path: Path?, pages_path: Path?) {
+  claim never uses files except [files.read, io.save_or_print, save_pages]
 
   // Nothing is saved to a path until it has been checked against the song that was read.
   claim before io.save_or_print(path, _) {
@@ -111,6 +121,8 @@ fn perform(song_path: Path?, score_path: Path?, sound_path: Path?) {
   protect_song(sound_path, source, "--sound")
   protect_other_files(score_path, "<svg", "--score would overwrite a file that isn't a score")
   protect_other_files(sound_path, "RIFF", "--sound would overwrite a file that isn't a sound")
+  pages = pages_path.map(folder => (folder, Booklet(night)))
+  if pages is some((folder, booklet)) { check_folder(folder, booklet.pages.size, source) }
 
   // This is asked before saving, which would give the name to a new file.
   is_printed = is_standard_output(score_path) or is_standard_output(sound_path)
@@ -125,17 +137,20 @@ fn perform(song_path: Path?, score_path: Path?, sound_path: Path?) {
     io.save_or_print(path, add => recording.write(add))
   }
 
-  // An output would be spoiled by a report on the end of it.
-  if is_printed {
-    io.print_error(report.write(night).trim_suffix("\n"))
-  } else {
-    io.write_stdout(report.write(night))
+  var text = report.write(night)
+  if pages is some((folder, booklet)) {
+    save_pages(folder, booklet)
+    text.add(report.list_pages(night, booklet.pages))
   }
+
+  // An output would be spoiled by a report on the end of it.
+  if is_printed { io.print_error(text.trim_suffix("\n")) } else { io.write_stdout(text) }
 }
 
 fn run(command: Command) {
   match command {
-    :perform(song, outputs) => perform(song.path(), outputs.score?.path(), outputs.sound?.path())
+    :perform(song, outputs) =>
+      perform(song.path(), outputs.score?.path(), outputs.sound?.path(), outputs.pages?.path())
     :example(options) => io.write_stdout(example.compose(options.seed))
     :signs => io.write_stdout(signs.legend())
   }

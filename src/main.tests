@@ -195,3 +195,86 @@ test "both outputs replace only their own kind, or nothing at all changes" with 
     }
   })
 }
+
+const two_pages =
+  "[? C D E F ] | G A G F | E D C D | E F G - | C D E F | [~ G A G F ] | E D C D | C - - -\n"
+
+const old_page = "<svg xmlns=\"http://www.w3.org/2000/svg\"></svg>\n"
+
+// Says whether the folder "out" holds this page of this many.
+fn has_page(number: Int, count: Int) -> Bool {
+  read_file("out/page-00{number}.svg")?.contains(">Page {number} of {count}<") == true
+}
+
+test "--pages makes its folder, and adds the pages to the report" with scenarios {
+  (song, listed) = each(
+    (two_pages, ["1 to 20. Cues: 1", "21 to 32. Cues: 2"][..]),
+    ("[@ C ] {"D ".repeat(23)}| C | E\n", ["1 to 25. Cues: 1", "26 to 26. Cues: none"]),
+    (
+      "[^ C D E F ] | G - G - | A A G - | [^ F F E E ] | D D C - | G G F F | E E D - | C D E F | G - G - | C - - -\n",
+      ["1 to 25. Cues: 1", "13 to 36. Cues: 2", "37 to 40. Cues: none"],
+    ),
+    (
+      "C D E F G A G F E D C D E F G A G F E D C D E F G - A G [@ F E D C - - ]\n",
+      ["1 to 25. Cues: none", "26 to 50. Cues: 1", "51 to 51. Cues: none"],
+    ),
+    ("[? C ] E [? C ] E\n", ["1 to 4. Cues: 1, 2"]),
+  )
+  with_tool(() => {
+    lines = List.filled_by(listed.size, at => "Page {at + 1}: beats {listed[at]}.\n")
+    expect run_command("perform - --pages out", input: song) == CommandResult {
+      stdout: "{run_command("perform -", input: song).stdout}\n{lines.join("")}",
+    }
+
+    for number in 1..=listed.size { expect has_page(number, listed.size) }
+    expect read_file("out/page-00{listed.size + 1}.svg") is none
+  })
+}
+
+test "the other outputs are the same with pages as without" with scenarios {
+  tune = "tempo: 240\n[? C ] E\n"
+  with_tool(() => {
+    expect run_command("perform - --score a.svg --sound a.wav", input: tune).exit_code == 0
+    expect run_command("perform - --score b.svg --sound b.wav --pages out", input: tune).exit_code
+      == 0
+    expect read_file("a.svg") == read_file("b.svg") and has_page(1, 1)
+    expect read_file_bytes("a.wav") == read_file_bytes("b.wav")
+  })
+}
+
+test "a page replaces only what a score may, or nothing at all changes" with scenarios {
+  occupant = each(Occupant.all)
+  with_tool(() => {
+    write_file("out/page-001.svg", old_page)
+    write_file("out/page-003.svg", old_page)
+    if occupant.contents is some(text) { write_file("out/page-002.svg", text) }
+    if occupant.takes_score {
+      expect run_command("perform - --pages out", input: two_pages).exit_code == 0
+      expect has_page(1, 2) and has_page(2, 2)
+    } else {
+      expect run_command("perform - --pages out --score new.svg --sound new.wav", input: two_pages)
+        == refusal("--pages would overwrite a file that isn't a score")
+      expect read_file("out/page-001.svg") == old_page and read_file("out/page-003.svg") == old_page
+      expect read_file("out/page-002.svg") == occupant.contents
+      expect read_file("new.svg") is none and read_file("new.wav") is none
+    }
+  })
+}
+
+test "the song is named if a page would replace it, however it comes in" with scenarios {
+  with_tool(() => {
+    write_file("out/page-001.svg", draft)
+    write_file("out/page-002.svg", two_pages)
+    expect run_command("perform {each("-", "out/page-002.svg")} --pages out", input: two_pages)
+      == refusal("--pages would overwrite the song")
+    expect read_file("out/page-002.svg") == two_pages
+  })
+}
+
+test "nothing is saved if the pages' folder is a file" with scenarios {
+  with_tool(() => {
+    expect run_command("perform song --score new.svg --pages {each("song", "song/out")}").exit_code
+      == 2
+    expect read_file("song") == scale and read_file("new.svg") is none
+  })
+}

@@ -2,6 +2,7 @@
 import printf
 import ./captions
 import ./measure
+import ./pagination { Page }
 import ./performance { Performance }
 import ./song { Song, ticks_per_beat }
 
@@ -27,4 +28,17 @@ pub fn write(night: Performance) -> Text {
   notes_due = written.cues.sum(cue => cue.notes.size)
   notes_sung = night.entrances.sum(entrance => entrance.notes.size)
   text + "{captions.for_ending(night)}\nNotes due: {notes_due}. Notes sung: {notes_sung}.\n"
+}
+
+// What's added to the report when there are pages.
+pub fn list_pages(night: Performance, pages: [Page]) -> Text {
+  var text = "\n"
+  for at, page in pages {
+    (first, last) = (page.start / ticks_per_beat + 1, page.end / ticks_per_beat)
+    whole = page.whole_cues(night.entrances).map(index => "{index + 1}")
+    cues = if whole.is_empty() { "none" } else { whole.join(", ") }
+    text.add("Page {at + 1}: beats {first} to {last}. Cues: {cues}.\n")
+  }
+
+  text
 }
