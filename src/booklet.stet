@@ -113,9 +113,10 @@ pub fn Booklet.draw(self, number: Int) -> Text {
     <svg xmlns="http://www.w3.org/2000/svg" width="297mm" height="210mm" viewBox="{paper.view_box}">
     <title>{@night.song.title}, page {number}</title>
     {@blocks}{page_style}<rect class="paper" x="-56" y="-33" width="2613.6" height="1848"></rect>
+    <g transform="translate(0,{(paper.bottom - bottom) / 2})">
     {@header(number)}{body}
     <rect class="line" stroke-width="6" x="{left}" y="{top}" width="{right - left}" height="{bottom - top}"></rect>
-    <rect fill="url(#grain)" x="{left}" y="{top}" width="{right - left}" height="{bottom - top}"></rect>
+    <rect fill="url(#grain)" x="{left}" y="{top}" width="{right - left}" height="{bottom - top}"></rect></g>
     </svg>
 
     """

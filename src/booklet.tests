@@ -36,6 +36,7 @@ fn expect_tidy(picture: Picture) {
     (frame.x() + whole_number(frame, "width"), frame.y() + whole_number(frame, "height"))
   expect frame.x() - 3 >= -56 + 88 and frame_right + 3 <= -56 + 2613 - 88
   expect frame.y() - 3 >= -33 + 88 and frame_bottom + 3 <= -33 + 1848 - 88
+  expect ((frame.y() + 33) - (1848 - 33 - frame_bottom)).abs() <= 1  // It's in the middle.
 
   var boxes = List<Stroke>()
   for text in picture.elements.filter(each => each.name == "text") {
@@ -168,7 +169,11 @@ fn ties(picture: Picture, stave: Size) -> (List<Int>, List<Int>) {
   ends = picture.of_class("tie").filter_map(tie => {
     steps = tie.get("d").trim_prefix("M").replace(",", " ").words().map(step => step.to_int())
     [some(from), some(y), _, _, some(to), ..] = steps else panic("it's a curve")
-    if (y < stage_y) == (stave == 0) { ((from - 192).floor_div(44), (to - 188) / 44) } else { none }
+    if (tie.y() + y < stage_y) == (stave == 0) {
+      ((from - 192).floor_div(44), (to - 188) / 44)
+    } else {
+      none
+    }
   })
 
   (ends.map(end => end.0), ends.map(end => end.1))

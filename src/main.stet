@@ -43,7 +43,7 @@ Example is cli.Cli { seed as "--seed N" }
 // An output was given a name that's needed for something else.
 data NameClash { message: Text }
 
-// Only `perform` changes any file, and it only does that by saving its outputs.
+// Only `perform` changes any file, and only by saving its outputs and removing old pages.
 claim never uses files except [files.read, perform]
 
 // Goes by what the file holds, which also protects a song that came in through standard input.
@@ -84,7 +84,7 @@ fn is_standard_output(output: Path?) -> Bool {
 }
 
 fn perform(song_path: Path?, score_path: Path?, sound_path: Path?, pages_path: Path?) {
-  claim never uses files except [files.read, io.save_or_print, save_pages]
+  claim never uses files except [files.read, io.save_or_print, save_pages, remove_pages_past]
 
   // Nothing is saved to a path until it has been checked against the song that was read.
   claim before io.save_or_print(path, _) {
@@ -140,6 +140,7 @@ fn perform(song_path: Path?, score_path: Path?, sound_path: Path?, pages_path: P
   var text = report.write(night)
   if pages is some((folder, booklet)) {
     save_pages(folder, booklet)
+    remove_pages_past(folder, booklet.pages.size)
     text.add(report.list_pages(night, booklet.pages))
   }
 

@@ -278,3 +278,45 @@ test "nothing is saved if the pages' folder is a file" with scenarios {
     expect read_file("song") == scale and read_file("new.svg") is none
   })
 }
+
+test "old pages past the last are removed, and nothing else" with scenarios {
+  tune = "[? C D E ] F G -\n"
+  stale = ["page-002.svg", "page-007.svg", "page-1000.svg"]
+  kept = [
+    ("page-003.svg", tune),
+    ("page-004.svg", ""),
+    ("page-005.svg", "<sv"),
+    ("page-006.svg/page-006.svg", old_page),
+    ("page-8.svg", old_page),
+    ("page-0009.svg", old_page),
+    ("cover.svg", old_page),
+  ]
+  with_tool(() => {
+    write_file("out/page-001.svg", old_page)
+    for name in stale { write_file("out/{name}", old_page) }
+    for (name, text) in kept { write_file("out/{name}", text) }
+    ended = run_command("perform {each("-", "out/page-003.svg")} --pages out", input: tune)
+    expect ended.exit_code == 0 and ended.stdout.ends_with("3.\n\nPage 1: beats 1 to 6. Cues: 1.\n")
+    expect has_page(1, 1)
+    for name in stale { expect read_file("out/{name}") is none }
+    for (name, text) in kept { expect read_file("out/{name}") == text }
+  })
+}
+
+test "on a failing disk, songs survive and old pages stay until the new ones are saved"
+    with scenarios {
+  at = each(2, 4)
+  with_tool(() => {
+    write_file("out/page-003.svg", old_page)
+    write_file("out/page-00{at}.svg", draft)
+    var has_succeeded = false
+    simulate(() => {
+      has_succeeded = run_command("perform - --pages out", input: two_pages).exit_code == 0
+    })
+
+    is_removed = read_file("out/page-003.svg") is none
+    expect read_file("out/page-00{at}.svg") == draft
+    expect not is_removed or (has_page(1, 2) and has_page(2, 2))
+    expect is_removed or not has_succeeded
+  })
+}

@@ -36,3 +36,18 @@ fn save_pages(folder: Path, booklet: Booklet) {
     io.save(path, booklet.draw(number))
   }
 }
+
+// A file that can't be read hasn't been seen to be a page, and nor has a link.
+fn is_old_page(path: Path) -> Bool {
+  existing = file_details.metadata(path, follow: false) else return false
+  existing.kind is :file
+    and (begins_as_score(path) catch io.Error { reason: :denied, .. } { false })
+}
+
+fn remove_pages_past(folder: Path, last: Int) {
+  for name in io.list_names(folder) {
+    if not page_names.is_past(name, last) { continue }
+    path: Path = "{folder}/{name}"
+    if is_old_page(path) { io.remove(path) }
+  }
+}
