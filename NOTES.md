@@ -61,6 +61,7 @@
 - Only a name that a page could be given is a page's, so page-000.svg, page-7.svg and page-0007.svg
   aren't. An old page that can't be read isn't removed.
 - The score is saved first, then the sound and then the pages, and what's saved stays if a later one
-  can't be. But if the sound is refused, a score isn't saved in the pages' folder.
+  can't be. But if the sound is refused and either of the two is in the pages' folder, nothing is
+  saved.
 - A song that's too long for a WAV file, at about six and three quarter hours, can still have a
   score and a report.

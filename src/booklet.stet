@@ -25,7 +25,7 @@ const corner_width = 600
 
 // What's worked out once for all the pages.
 pub type Booklet {
-  night: read Performance,
+  pub readonly night: read Performance,
   pub readonly pages: List<Page>,
   blocks: Html,
   blocking: List<Blocking>,

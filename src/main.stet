@@ -9,7 +9,7 @@ import ./booklet { Booklet }
 import ./example
 import ./notation { Mistake }
 import ./page_names
-import ./performance
+import ./performance { Performance }
 import ./report
 import ./score
 import ./signs
@@ -42,6 +42,8 @@ Example is cli.Cli { seed as "--seed N" }
 
 // An output was given a name that's needed for something else.
 data NameClash { message: Text }
+
+const sound_over_score = "--sound would overwrite the score"
 
 // Only `perform` changes any file, and only by saving its outputs and removing old pages.
 claim never uses files except [files.read, perform]
@@ -84,7 +86,13 @@ fn is_standard_output(output: Path?) -> Bool {
 }
 
 fn perform(song_path: Path?, score_path: Path?, sound_path: Path?, pages_path: Path?) {
-  claim never uses files except [files.read, io.save_or_print, save_pages, remove_pages_past]
+  claim never uses files except [
+    files.read,
+    io.save_or_print,
+    prepare_folder,
+    save_pages,
+    remove_pages_past,
+  ]
 
   // Nothing is saved to a path until it has been checked against the song that was read.
   claim before io.save_or_print(path, _) {
@@ -122,7 +130,9 @@ fn perform(song_path: Path?, score_path: Path?, sound_path: Path?, pages_path: P
   protect_other_files(score_path, "<svg", "--score would overwrite a file that isn't a score")
   protect_other_files(sound_path, "RIFF", "--sound would overwrite a file that isn't a sound")
   pages = pages_path.map(folder => (folder, Booklet(night)))
-  if pages is some((folder, booklet)) { check_folder(folder, booklet.pages.size, source) }
+  if pages is some((folder, booklet)) {
+    prepare_folder(folder, booklet, source, score_path, sound_path)
+  }
 
   // This is asked before saving, which would give the name to a new file.
   is_printed = is_standard_output(score_path) or is_standard_output(sound_path)
@@ -130,7 +140,7 @@ fn perform(song_path: Path?, score_path: Path?, sound_path: Path?, pages_path: P
   if sound_path is some(path) {
     // Two names can only be compared once the file exists.
     if score_path is some(other) and io.is_same_file(path, other) {
-      fail NameClash { message: "--sound would overwrite the score" }
+      fail NameClash { message: sound_over_score }
     }
 
     recording = Recording(night)

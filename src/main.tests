@@ -320,3 +320,51 @@ test "on a failing disk, songs survive and old pages stay until the new ones are
     expect is_removed or not has_succeeded
   })
 }
+
+test "no other output may have a page's name in the folder" with scenarios {
+  (option, name) =
+    (each("--score", "--sound"), each("page-001.svg", "page-002.svg", "page-1234.svg"))
+  folder = each("out", "./out/", "new")
+  with_tool(() => {
+    write_file("out/cover.svg", old_page)
+    output = "{folder.trim_chars(ascii_set("./"))}/{name}"
+    expect run_command("perform song --pages {folder} {option} {output}")
+      == refusal("--pages would overwrite another output")
+    expect read_file(output) is none and read_file("out/page-001.svg") is none
+    expect read_file("out/cover.svg") == old_page
+  })
+}
+
+test "another output may be in a new folder of pages, or have a page's name elsewhere"
+    with scenarios {
+  output = each("out/strip.svg", "out/page-1.svg", "page-001.svg")
+  with_tool(() => {
+    expect run_command("perform song --pages out --score {output}").exit_code == 0
+    expect has_page(1, 1) and read_file(output)?.contains("for the punctual") == true
+  })
+}
+
+test "the other outputs' refusals come first, and leave the folder alone" with scenarios {
+  too_long = CommandResult {
+    exit_code: 1,
+    stderr: "broccoli: the song is too long for a WAV file, which holds under 7 hours\n",
+  }
+
+  (arguments, expected) = each(
+    ("song --sound song", refusal("--sound would overwrite the song")),
+    ("song --score long", refusal("--score would overwrite a file that isn't a score")),
+    ("song --score both --sound ./both", refusal("--sound would overwrite the score")),
+    ("song --score out/both --sound out/both", refusal("--sound would overwrite the score")),
+    ("long --sound long.wav", too_long),
+    ("long --sound long.wav --score out/both", too_long),
+  )
+  first_page = each(old_page, draft)
+  with_tool(() => {
+    write_file("long", "tempo: 30\nC" + " -".repeat(13_000))
+    write_file("out/page-001.svg", first_page)
+    write_file("out/page-999.svg", old_page)
+    expect run_command("perform {arguments} --pages out") == expected
+    expect read_file("out/page-001.svg") == first_page and read_file("out/page-999.svg") == old_page
+    expect read_file("out/both") is none
+  })
+}

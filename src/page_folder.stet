@@ -13,8 +13,24 @@ fn protect_from_page(path: Path) {
   }
 }
 
+// The output's own name, and the one that it's saved under if that's a link. Neither has to exist.
+fn names_of(output: Path) -> [Path; 2] { [output, file_details.resolve_link(output)] }
+
+// The output would be saved under a page's name, or where the folder has to go.
+fn is_in_the_way(output: Path, folder: Path, entries: [io.Entry]) -> Bool {
+  for path in names_of(output) {
+    if io.is_within(folder, path) { return true }
+    name = path.name()?.bytes.utf8() else continue
+    if page_names.is_page(name) and io.is_within(path, "{folder}/{name}") { return true }
+  }
+
+  // A stream has no name to go by.
+  existing = io.stat(output) else return false
+  entries.any(entry => page_names.is_page(entry.name) and entry.stat.is_same_file(existing))
+}
+
 // Fails if anything stands in the way of `count` pages.
-fn check_folder(folder: Path, count: Int, source: [u8]) {
+fn check_folder(folder: Path, count: Int, source: [u8], outputs: [Path]) {
   entries = io.list(folder) catch io.Error { reason: :missing, .. } { [] }
   for entry in entries {
     is_wanted = page_names.is_page(entry.name) and not page_names.is_past(entry.name, count)
@@ -23,7 +39,45 @@ fn check_folder(folder: Path, count: Int, source: [u8]) {
     }
   }
 
+  if outputs.any(output => is_in_the_way(output, folder, entries)) {
+    fail NameClash { message: "--pages would overwrite another output" }
+  }
+
   for number in 1..count + 1 { protect_from_page(page_path(folder, number)) }
+}
+
+// Fails as saving the sound would, which otherwise isn't found out until the score has been saved.
+fn check_sound(night: Performance, score_path: Path?, sound_path: Path?) {
+  path = sound_path else return
+  if score_path is some(other) {
+    (sound_name, score_name) = (names_of(path)[1], names_of(other)[1])
+    if io.is_within(sound_name, score_name) and io.is_within(score_name, sound_name) {
+      fail NameClash { message: sound_over_score }
+    }
+  }
+
+  _ = Recording(night)
+}
+
+// Makes every check that has to come before anything is saved. The sound's refusals come before the
+// pages', and before the folder is touched. It's only made this early if another output needs it.
+fn prepare_folder(
+  folder: Path,
+  booklet: Booklet,
+  source: [u8],
+  score_path: Path?,
+  sound_path: Path?,
+) {
+  outputs = [score_path, sound_path].filter_map(output => output)
+  check_folder(folder, booklet.pages.size, source, outputs) catch e {
+    check_sound(booklet.night, score_path, sound_path)
+    fail e
+  }
+
+  if outputs.any(output => io.is_within(names_of(output)[1], folder)) {
+    check_sound(booklet.night, score_path, sound_path)
+    io.make_folders(folder)
+  }
 }
 
 fn save_pages(folder: Path, booklet: Booklet) {
