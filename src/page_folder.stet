@@ -13,20 +13,31 @@ fn protect_from_page(path: Path) {
   }
 }
 
-// The output's own name, and the one that it's saved under if that's a link. Neither has to exist.
-fn names_of(output: Path) -> [Path; 2] { [output, file_details.resolve_link(output)] }
+// Where an output would be saved, or none if it's a pipe or a device. Comparing two paths follows
+// their links, except for one that leads to a file which isn't there yet.
+fn destination(output: Path?) -> Path? {
+  path = try output
+  existing = io.stat(path) else return file_details.resolve_link(path)
+  if existing.kind is :file { path } else { none }
+}
+
+fn has_page_name(path: Path, folder: Path) -> Bool {
+  name = path.name()?.bytes.utf8() else return false
+  page_names.is_page(name) and io.is_within(path, "{folder}/{name}")
+}
 
 // The output would be saved under a page's name, or where the folder has to go.
 fn is_in_the_way(output: Path, folder: Path, entries: [io.Entry]) -> Bool {
-  for path in names_of(output) {
-    if io.is_within(folder, path) { return true }
-    name = path.name()?.bytes.utf8() else continue
-    if page_names.is_page(name) and io.is_within(path, "{folder}/{name}") { return true }
+  // This also finds a stream that leads there.
+  if io.stat(output) is some(existing)
+      and entries.any(
+        entry => page_names.is_page(entry.name) and entry.stat.is_same_file(existing)
+      ) {
+    return true
   }
 
-  // A stream has no name to go by.
-  existing = io.stat(output) else return false
-  entries.any(entry => page_names.is_page(entry.name) and entry.stat.is_same_file(existing))
+  path = destination(output) else return false
+  has_page_name(path, folder) or io.is_within(folder, path)
 }
 
 // Fails if anything stands in the way of `count` pages.
@@ -48,12 +59,11 @@ fn check_folder(folder: Path, count: Int, source: [u8], outputs: [Path]) {
 
 // Fails as saving the sound would, which otherwise isn't found out until the score has been saved.
 fn check_sound(night: Performance, score_path: Path?, sound_path: Path?) {
-  path = sound_path else return
-  if score_path is some(other) {
-    (sound_name, score_name) = (names_of(path)[1], names_of(other)[1])
-    if io.is_within(sound_name, score_name) and io.is_within(score_name, sound_name) {
-      fail NameClash { message: sound_over_score }
-    }
+  if sound_path is none { return }
+  if (destination(score_path), destination(sound_path)) is (some(one), some(other))
+      and io.is_within(one, other)
+      and io.is_within(other, one) {
+    fail NameClash { message: sound_over_score }
   }
 
   _ = Recording(night)
@@ -74,7 +84,7 @@ fn prepare_folder(
     fail e
   }
 
-  if outputs.any(output => io.is_within(names_of(output)[1], folder)) {
+  if outputs.any(output => destination(output) is some(path) and io.is_within(path, folder)) {
     check_sound(booklet.night, score_path, sound_path)
     io.make_folders(folder)
   }
