@@ -122,6 +122,16 @@ fn perform(song_path: Path?, score_path: Path?, sound_path: Path?, pages_path: P
       }
   }
 
+  // Nothing is saved until the pages' folder has passed its checks, and no old page is removed
+  // until the new ones are saved.
+  claim before io.save_or_print(_, _) { pages_path is none or check_folder returned _ }
+  claim before save_pages(folder, _) { check_folder(folder) returned _ }
+  claim before remove_pages_past(folder, last) {
+    any save_pages(saved_in, booklet) returned _ {
+      saved_in == folder and booklet.pages.size == last
+    }
+  }
+
   input = io.reader_or_stdin(song_path)
   source = input.read_all()
   night = performance.perform(notation.read_song(source))

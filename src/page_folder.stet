@@ -3,10 +3,29 @@ part of main
 
 fn page_path(folder: Path, number: Int) -> Path { "{folder}/{page_names.of(number)}" }
 
+// The file's first bytes have been read, and were `<svg`.
+spec fn was_seen_as_score(path: Path) -> Bool {
+  any io.File.read_exact(file, at, _) returned head {
+    file.name == path.display() and at == 0 and head is some(bytes) and bytes == "<svg".bytes
+  }
+}
+
 fn begins_as_score(path: Path) -> Bool { io.open(path).read_exact(0, 4) == "<svg".bytes }
 
 // A page replaces what --score would, except that it never follows a link.
 fn protect_from_page(path: Path) {
+  claim if succeeds {
+    any file_details.metadata(seen, follows) returned found {
+      seen == path
+        and not follows
+        and if found is some(existing) {
+          existing.kind is :file and (existing.size <= 0 or was_seen_as_score(path))
+        } else {
+          true
+        }
+    }
+  }
+
   existing = file_details.metadata(path, follow: false) else return
   if existing.kind is not :file or (existing.size > 0 and not begins_as_score(path)) {
     fail NameClash { message: "--pages would overwrite a file that isn't a score" }
@@ -78,6 +97,8 @@ fn prepare_folder(
   score_path: Path?,
   sound_path: Path?,
 ) {
+  claim never uses files except [files.read, io.make_folders]
+
   outputs = [score_path, sound_path].filter_map(output => output)
   check_folder(folder, booklet.pages.size, source, outputs) catch e {
     check_sound(booklet.night, score_path, sound_path)
@@ -91,6 +112,9 @@ fn prepare_folder(
 }
 
 fn save_pages(folder: Path, booklet: Booklet) {
+  claim never uses files except [files.read, io.make_folders, io.save]
+  claim before io.save(path, _, _) { protect_from_page(path) returned _ }
+
   io.make_folders(folder)
   for number in 1..booklet.pages.size + 1 {
     path = page_path(folder, number)
@@ -109,6 +133,9 @@ fn is_old_page(path: Path) -> Bool {
 }
 
 fn remove_pages_past(folder: Path, last: Int) {
+  claim never uses files except [files.read, io.remove]
+  claim before io.remove(path, _) { was_seen_as_score(path) }
+
   for name in io.list_names(folder) {
     if not page_names.is_past(name, last) { continue }
     path: Path = "{folder}/{name}"
