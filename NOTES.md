@@ -59,7 +59,8 @@
 - If the pages are refused for several reasons, the song comes first, then another output, and then
   a file that isn't a score. A link, a folder or a pipe under a page's name isn't a score.
 - Only a name that a page could be given is a page's, so page-000.svg, page-7.svg and page-0007.svg
-  aren't. An old page that can't be read isn't removed.
+  aren't. An old page that can't be read isn't removed, and nor is a link.
+- No link may lead out of the pages' folder, even if it's the song or another output.
 - The score is saved first, then the sound and then the pages, and what's saved stays if a later one
   can't be. But if the sound is refused and either of the two is in the pages' folder, nothing is
   saved.

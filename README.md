@@ -11,6 +11,7 @@ Build it with `stet build -o broccoli`, and then:
     ./broccoli perform harvest.song --score harvest.svg --sound harvest.wav
     ./broccoli example --seed 7 | ./broccoli perform - --sound seven.wav
     ./broccoli perform songs/lament.song --score lament.svg
+    ./broccoli perform harvest.song --pages class
     ./broccoli signs
 
 The score is one long strip, so open it in a browser and scroll to the right. A mistake in a song
@@ -20,8 +21,26 @@ exits with 1, and trouble with a file or an option exits with 2. An output may b
 To keep your songs, `--score` replaces an existing file only if it's empty or begins with `<svg`,
 and `--sound` only if it's empty or begins with `RIFF`. That goes for a file under any name,
 including one that standard output is appended to. For any other file, the program exits with 2,
-saves neither output and prints no report. It looks before it saves, so a file that another program
+saves no output and prints no report. It looks before it saves, so a file that another program
 changes meanwhile isn't protected. Nor is one that the shell empties for `>`.
+
+## Pages for the class
+
+`--pages FOLDER` saves the score as A4 landscape pages, page-001.svg and so on, and the report lists
+them. Print them at full size, and a beat is 10 mm. Each cue's spotlight and figure are together on
+one page, with its caption, and a ruler that's cut off names that page.
+
+A page holds 25 beats at most. He is *on his way* at a break if some cue's spotlight is before it
+and that cue's figure isn't. A page ends with the performance if that fits, or else at the last bar
+line at which he isn't on his way (from the curtain on, any beat's end will do), or else after 25
+beats. If he's on his way, the next page goes back to the earliest such spotlight. The singers skip
+the beats that it repeats, which are shaded, and carry on at the red arrow. A note that's held
+across a break is tied.
+
+A missing folder is made. A page replaces only an empty file or one that begins with `<svg`, and
+never follows a link. No other output may have a page's name in that folder. Otherwise the program
+exits with 2, and saves and removes nothing. Once the pages are saved, old ones that are numbered
+past the last are removed, if they begin with `<svg`.
 
 ## The notation
 
@@ -87,9 +106,19 @@ in which he sings, even if he sings only its first half, so `[~ C . . ]` is the 
 - Nothing is saved until each output's file, if it's an ordinary one with anything in it, has been
   seen to begin with `<svg` for the score or `RIFF` for the sound. That a link or a stream leads to
   the file that was looked at is only tested, and so is saving when it's allowed.
+- Pages begin and end by the rules above. Every beat is on exactly one page as a beat that isn't
+  repeated, and each cue's spotlight and figure fall together on exactly one page.
+- The notes that a page is given to draw, apart from the repeated beats, are just those that are sung
+  in its beats, in order. Each has its pitch, a tie wherever it's cut, and its syllable only at its
+  start. Drawing them, the shading and the distance in centimetres are only tested.
+- A page is only saved where there was seen to be nothing, an empty file or one that begins with
+  `<svg`. A file is only removed once the pages are saved, and it has been seen to begin with `<svg`.
+  That its name is past the last page's is only tested, and so is finding every reason to refuse
+  the pages before anything is saved.
 
 **Checked by the compiler:** only src/main.stet can reach a file, the clock or anything else outside
-the program, and it changes files only by saving them.
+the program, and it changes files only by saving them, making the pages' folder and removing old
+pages.
 
 **Only tested:**
 - Reading the notation, and choosing the entrances from the text onward, are compared with plain
@@ -99,10 +128,13 @@ the program, and it changes files only by saving them.
   and each spotlight, figure and ruler, with the delay that it states. A script measures the
   drawings' outlines, to see that the spotlights are empty. The words are checked for room against
   their widths in one wide font. Nothing tests how a viewer renders the score.
+- Generated pages are read back too: both parts as they'd be sung from page to page, each cue's
+  number, distance, rulers and caption, and the size and room of all the text, even with a cue on
+  every beat. That relies on the viewer setting each text to the width that the page gives it.
 - Every frame of one short song is compared with a plain mix. A script times both the chorus and him
   at each cue of three saved sounds, and compares that with the saved scores, to within about 2 ms.
 - The piano's chords, the voices, the captions, the report, that two runs give the same files, and
   that an output which goes down a pipe arrives whole and alone.
 
 **Checked at run time:** that the sound fits in a WAV file, that an output replaces only its own
-kind of file, and that the sound doesn't replace the score.
+kind of file, and that neither the sound nor a page replaces another output.
