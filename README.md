@@ -112,9 +112,9 @@ in which he sings, even if he sings only its first half, so `[~ C . . ]` is the 
   in its beats, in order. Each has its pitch, a tie wherever it's cut, and its syllable only at its
   start. Drawing them, the shading and the distance in centimetres are only tested.
 - A page is only saved where there was seen to be nothing, an empty file or one that begins with
-  `<svg`. A file is only removed once the pages are saved, and it has been seen to begin with `<svg`.
-  That its name is past the last page's is only tested, and so is finding every reason to refuse
-  the pages before anything is saved.
+  `<svg`. A file is only removed once saving has ended without a failure, and it has been seen to
+  begin with `<svg`. That every page is saved and that only names past the last are removed is only
+  tested, and so is finding every reason to refuse the pages before anything is saved.
 
 **Checked by the compiler:** only src/main.stet can reach a file, the clock or anything else outside
 the program, and it changes files only by saving them, making the pages' folder and removing old
