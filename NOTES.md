@@ -1,17 +1,18 @@
 # Notes
 
 ## Open questions
-- **Should a page follow a link?** `--score` does. A link under a page's name is refused, since it
-  could put two pages in one file, or a page over something else in the folder.
+- **If `--curtain` falls in the middle of a cue, should he sing all of its line?** He does, since he
+  never drops a note (rule 2). So he may sing notes that the chorus never reached, and he holds one
+  that they let go.
 
 ## Rules that must always hold
 1. He never enters on time. He is always late by an amount that his sign allows.
 2. He never drops, changes or hurries a note, even if he has to finish alone after the curtain.
 3. He has one voice, so he finishes each line before he begins the next. A song is only refused for
-   its cues if he can't.
+   its cues if he can't, and never for a cue that isn't given.
 4. No other entrances that the signs allow would harmonize better in total.
 5. The distance from a spotlight to the green figure is exactly the delay that I hear.
-6. Every cue has a spotlight, and nobody is ever in it.
+6. Every cue that's given has a spotlight, and nobody is ever in it.
 7. The same song always gives the same score and sound.
 8. A musician who reads the score sings the notes that I hear.
 9. Making a score, a sound or pages never changes or removes a song of mine, whichever song I'm
@@ -21,10 +22,18 @@
     beat that he's late.
 12. Singing through the pages and skipping the shaded beats gives every note that I hear, once, in
     both parts.
+13. The report, the score, the sound and the pages all tell of the same evening.
+14. With the song's last bar for `--curtain`, everything is exactly as it is without it.
 
 ## Other rules
-- His line is the stretch of the chorus's tune in the brackets. The chorus sings it on time and he
-  sings it late, which is what makes a round.
+- His line is the stretch of the written tune in the brackets. The chorus sings it on time, as far
+  as the curtain, and he sings it late, which is what makes a round.
+- `--curtain BAR` ends the chorus and the piano with that bar, and the chorus lets go of a note that
+  it's holding. A cue is given only if its first note comes before then. The entrances, the piano's
+  key and its chords are chosen from what's sung that evening.
+- A BAR that isn't a whole number from 1 up is refused first. Then comes a mistake anywhere in the
+  notation, then a curtain that's past the last bar or before the first note, then a cue that he's
+  too busy for, and then the outputs.
 - The entrances are chosen together, for the best total, so an earlier one may give way to leave
   room for the next. A song that one voice can't sing is refused.
 - The seeded example is the song that's printed for a seed.
@@ -57,7 +66,8 @@
 - If the score and the sound are both refused, the message is about one that holds the song that's
   being performed, or else about the score. An existing file that can't be read isn't replaced.
 - If the pages are refused for several reasons, the song comes first, then another output, and then
-  a file that isn't a score. A link, a folder or a pipe under a page's name isn't a score.
+  a file that isn't a score. A page never follows a link, so a link under a page's name isn't a
+  score, and nor is a folder or a pipe.
 - Only a name that a page could be given is a page's, so page-000.svg, page-7.svg and page-0007.svg
   aren't. An old page that can't be read isn't removed, and nor is a link.
 - No link may lead out of the pages' folder, even if it's the song or another output.
