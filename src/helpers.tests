@@ -1,10 +1,15 @@
 // Helpers that several modules' tests share.
+import ./curtain
 import ./notation
 import ./performance { Performance }
 import ./signs { Sign }
 import ./song { Note }
 
 pub fn staged(text: Str) -> Performance { performance.perform(notation.read_song(text)) }
+
+pub fn staged_until(text: Str, bar: Int) -> Performance {
+  performance.perform(curtain.after_bar(notation.read_song(text), bar))
+}
 
 pub table Beat | text: Str | ticks: Int {
   low          | "G,"      | 2
