@@ -6,6 +6,7 @@ import file_details
 import io
 import printf
 import ./booklet { Booklet }
+import ./curtain { Bar, Misplaced }
 import ./example
 import ./notation { Mistake }
 import ./page_names
@@ -18,14 +19,15 @@ import ./sound { Recording, TooLong }
 // Turns a school play's song, and the reasons the broccoli is late, into a round.
 type Command =
   // perform a song (- for standard input), and report on it
-  | perform(song: cli.FileOrDash, Outputs)
+  | perform(song: cli.FileOrDash, Options)
   | example(Example)  // print an example song
   | signs             // list what can detain him, and for how long
 
-data Outputs {
+data Options {
   score: cli.File?,  // save the score, as SVG
   sound: cli.File?,  // save the sound, as WAV
   pages: cli.File?,  // save the score as A4 pages, each an SVG
+  curtain: Bar?,     // bring the curtain down at the end of this bar
 }
 
 data Example {
@@ -34,8 +36,11 @@ data Example {
 
 Command is cli.Cli
 
-Outputs is cli.Cli {
-  score as "--score FILE", sound as "--sound FILE", pages as "--pages FOLDER"
+Options is cli.Cli {
+  score as "--score FILE",
+  sound as "--sound FILE",
+  pages as "--pages FOLDER",
+  curtain as "--curtain BAR"
 }
 
 Example is cli.Cli { seed as "--seed N" }
@@ -85,7 +90,13 @@ fn is_standard_output(output: Path?) -> Bool {
   output is some(path) and io.is_same_file(path, "/dev/stdout")
 }
 
-fn perform(song_path: Path?, score_path: Path?, sound_path: Path?, pages_path: Path?) {
+fn perform(
+  song_path: Path?,
+  last_bar: Bar?,
+  score_path: Path?,
+  sound_path: Path?,
+  pages_path: Path?,
+) {
   claim never uses files except [
     files.read,
     io.save_or_print,
@@ -134,7 +145,9 @@ fn perform(song_path: Path?, score_path: Path?, sound_path: Path?, pages_path: P
 
   input = io.reader_or_stdin(song_path)
   source = input.read_all()
-  night = performance.perform(notation.read_song(source))
+  var tune = notation.read_song(source)
+  if last_bar is some(bar) { tune = curtain.after_bar(tune, bar.number) }
+  night = performance.perform(tune)
   protect_song(score_path, source, "--score")
   protect_song(sound_path, source, "--sound")
   protect_other_files(score_path, "<svg", "--score would overwrite a file that isn't a score")
@@ -170,8 +183,13 @@ fn perform(song_path: Path?, score_path: Path?, sound_path: Path?, pages_path: P
 
 fn run(command: Command) {
   match command {
-    :perform(song, outputs) =>
-      perform(song.path(), outputs.score?.path(), outputs.sound?.path(), outputs.pages?.path())
+    :perform(song, options) => perform(
+      song.path(),
+      options.curtain,
+      options.score?.path(),
+      options.sound?.path(),
+      options.pages?.path(),
+    )
     :example(options) => io.write_stdout(example.compose(options.seed))
     :signs => io.write_stdout(signs.legend())
   }
@@ -188,6 +206,7 @@ fn main() -> u8 {
     return match e {
       Mistake(mistake) => complain(1, "line {mistake.line_number}: {mistake.message}")
       TooLong(_) => complain(1, "the song is too long for a WAV file, which holds under 7 hours")
+      Misplaced(misplaced) => complain(2, misplaced.message)
       NameClash(clash) => complain(2, clash.message)
       io.Error(problem) => complain(2, "{problem}")
     }

@@ -368,3 +368,168 @@ test "the other outputs' refusals come first, and leave the folder alone" with s
     expect read_file("out/both") is none
   })
 }
+
+const two_verses = """
+  title: Two Verses
+  tempo: 120
+  [? C D E C ] | E F G - | G F E -
+  [# C D E C ] | E F G - | G F E D | C - - -
+
+  """
+
+test "--curtain ends the evening with that bar, and a later cue is never given" with scenarios {
+  expected = """
+    Two Verses
+    The chorus sings for 12 beats (6.00 s).
+
+    Cue 1, bar 1, beat 1: facing the wrong way, 2 beats (1.00 s) late.
+      The Broccoli is in position, apart from the direction.
+
+    The curtain falls. The Broccoli feels that it went well.
+    Notes due: 4. Notes sung: 4.
+
+    """
+  with_tool(() => {
+    write_file("two.song", two_verses)
+    expect run_command("perform two.song --curtain {each("3", "03", "+3")}")
+      == CommandResult { stdout: expected }
+  })
+}
+
+test "his entrances are chosen afresh for the shorter evening" with scenarios {
+  song = "[~ E D C F ] | C C G D | E A E E | C F D A\n"
+  expected = """
+    A Song for Vegetables
+    The chorus sings for 8 beats (4.62 s).
+
+    Cue 1, bar 1, beat 1: waving to his grandmother, 4 beats (2.31 s) late.
+      His grandmother has come a long way, by bus.
+
+    The curtain falls. The Broccoli feels that it went well.
+    Notes due: 4. Notes sung: 4.
+
+    """
+  with_tool(() => {
+    expect run_command("perform - --curtain 2", input: song) == CommandResult { stdout: expected }
+    expect not run_command("perform -", input: song).stdout.contains("4 beats (2.31 s) late")
+  })
+}
+
+test "an early curtain gives the shorter song's score and sound" with scenarios {
+  song = "[? C D E ] F | G A B - | - - C' - | [@ C D ] [? E F ]\n"
+  expected = """
+    A Song for Vegetables
+    The chorus sings for 8 beats (4.62 s).
+
+    Cue 1, bar 1, beat 1: facing the wrong way, 2 beats (1.15 s) late.
+      The Broccoli is in position, apart from the direction.
+
+    The curtain falls. The Broccoli feels that it went well.
+    Notes due: 3. Notes sung: 3.
+
+    """
+  with_tool(() => {
+    expect run_command("perform - --curtain 2 --score a.svg --sound a.wav", input: song)
+      == CommandResult { stdout: expected }
+    expect run_command("perform - --score b.svg --sound b.wav", input: "[? C D E ] F | G A B -")
+      == CommandResult { stdout: expected }
+    expect read_file("a.svg") == read_file("b.svg")
+    expect read_file_bytes("a.wav") == read_file_bytes("b.wav")
+  })
+}
+
+test "an early curtain leaves only its own pages in the folder" with scenarios {
+  expected = """
+    A Song for Vegetables
+    The chorus sings for 20 beats (11.54 s).
+
+    Cue 1, bar 2, beat 1: facing the wrong way, 2 beats (1.15 s) late.
+      The Broccoli is in position, apart from the direction.
+
+    The curtain falls. The Broccoli feels that it went well.
+    Notes due: 4. Notes sung: 4.
+
+    Page 1: beats 1 to 20. Cues: 1.
+
+    """
+  with_tool(() => {
+    write_file(
+      "long.song",
+      "C D E C | [? C D E C ] | E F G - | E F G -\nG A G F | [~ E C E C ] | C G, C - | C G, C -\n",
+    )
+    expect run_command("perform long.song --pages out").exit_code == 0 and has_page(2, 2)
+    expect run_command("perform long.song --curtain 5 --pages out")
+      == CommandResult { stdout: expected }
+    expect has_page(1, 1) and read_file("out/page-002.svg") is none
+  })
+}
+
+test "a curtain after the last bar changes nothing" with scenarios {
+  expected = """
+    Two Verses
+    The chorus sings for 28 beats (14.00 s).
+
+    Cue 1, bar 1, beat 1: facing the wrong way, 2 beats (1.00 s) late.
+      The Broccoli is in position, apart from the direction.
+
+    Cue 2, bar 4, beat 1: stuck in the door, 8 beats (4.00 s) late.
+      The Broccoli is wider than the door.
+
+    The curtain falls. The Broccoli feels that it went well.
+    Notes due: 8. Notes sung: 8.
+
+    """
+  with_tool(() => {
+    expect run_command("perform - --curtain 7", input: two_verses)
+      == CommandResult { stdout: expected }
+    expect run_command(
+      "perform - --curtain 7 --score a.svg --sound a.wav --pages a",
+      input: two_verses,
+    ) == run_command("perform - --score b.svg --sound b.wav --pages b", input: two_verses)
+    for name in [".svg", ".wav", "/page-001.svg", "/page-002.svg"] {
+      expect read_file_bytes("a{name}") is some(saved) and read_file_bytes("b{name}") == saved
+    }
+  })
+}
+
+test "he finishes a line that the curtain falls in, and all its notes are due" with scenarios {
+  with_tool(() => {
+    expect run_command("perform - --curtain 1", input: "[? C D E F | G A ] B [? C ]").stdout
+      .ends_with(
+        "The curtain has fallen. The Broccoli has not finished.\nNotes due: 6. Notes sung: 6.\n"
+      )
+  })
+}
+
+test "a refused curtain prints no report, and saves and removes nothing" with scenarios {
+  not_a_bar = "--curtain has to be a whole number from 1 up (see --help)"
+  (song, bar, message) = each(
+    (two_verses, "8", "--curtain is past the song's last bar"),
+    (two_verses, "99999999999999999999", "--curtain is past the song's last bar"),
+    ("[@ C ] [? D ]", "2", "--curtain is past the song's last bar"),
+    (". . . . | [? C D E ] F | G A B -\n", "1", "--curtain comes before the first note"),
+    (two_verses, each("0", "-1", "-99999999999999999999", "2.5", "1e1", "two", "+"), not_a_bar),
+    (draft, "0", not_a_bar),
+  )
+  with_tool(() => {
+    write_file("out/page-009.svg", old_page)
+    expect run_command(
+      "perform - --curtain {bar} --score a.svg --sound a.wav --pages out",
+      input: song,
+    ) == refusal(message)
+    for name in ["a.svg", "a.wav", "out/page-001.svg"] { expect read_file(name) is none }
+    expect read_file("out/page-009.svg") == old_page
+  })
+}
+
+test "a mistake is refused wherever it is, and the whole song is kept safe" with scenarios {
+  after = each("C H C -", "[? C", "words: la")
+  with_tool(() => {
+    song = "[? C D E ] F | G A B -\n{after}\n"
+    ended = run_command("perform - --curtain {each(2, 9)}", input: song)
+    expect ended == run_command("perform -", input: song)
+    expect ended.exit_code == 1 and ended.stdout == "" and ended.stderr.contains("line 2")
+    expect run_command("perform song --curtain 1 --score song")
+      == refusal("--score would overwrite the song")
+  })
+}
