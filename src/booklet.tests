@@ -1,9 +1,11 @@
-import ./helpers { Phrase, PlainNote, delayed, meaning_of, singable, staged, written_out }
+import ./helpers { Phrase, PlainNote, meaning_of, singable, staged, written_out }
+import ./helpers { barred, cut_short, echoed, staged_until }
 import ./reading { Element, Picture, Stroke }
 import ./signs { Sign }
 
-fn drawn(song: Str) -> List<Picture> {
-  night = staged(song)
+fn drawn(song: Str) -> List<Picture> { pages_of(staged(song)) }
+
+fn pages_of(night: Performance) -> List<Picture> {
   booklet = Booklet(night)
   List.filled_by(booklet.pages.size, index => Picture(booklet.draw(index + 1)))
 }
@@ -102,12 +104,12 @@ fn rulers(picture: Picture) -> List<(Stroke, Text)> {
   })
 }
 
-fn expect_each_cue_whole_once(song: Str) {
-  pages = drawn(song)
+fn expect_each_cue_whole_once(night: Performance) {
+  pages = pages_of(night)
   (lights, figures) =
     (pages.map(page => numbered(page, "spotlight")), pages.map(page => numbered(page, "broccoli")))
   measured = pages.map(page => rulers(page))
-  for index, entrance in staged(song).entrances {
+  for index, entrance in night.entrances {
     cue = index + 1
     [whole] = List
         .filled_by(pages.size, at => at)
@@ -137,7 +139,7 @@ fn expect_each_cue_whole_once(song: Str) {
 }
 
 test "each cue is whole on one page, which its other rulers name" (phrases: List<Phrase>) {
-  expect_each_cue_whole_once(written_out(singable(phrases)))
+  expect_each_cue_whole_once(staged(written_out(singable(phrases))))
 }
 
 test "a ruler may be cut off at either end" {
@@ -152,7 +154,7 @@ test "a ruler may be cut off at either end" {
 
 test "there's room for a cue on every beat" {
   song = "[{each(Sign.all).mark} C ] ".repeat(30)
-  expect_each_cue_whole_once(song)
+  expect_each_cue_whole_once(staged(song))
   for page in drawn(song) { expect_tidy(page) }
 }
 
@@ -195,10 +197,10 @@ fn shaded_ticks(picture: Picture) -> Int {
 }
 
 // What a singer sings who goes through the pages, holds tied notes and skips the shaded beats.
-fn sung_from(song: Str, stave: Size) -> List<PlainNote> {
-  breaks = pagination.paginate(staged(song))
+fn sung_from(night: Performance, stave: Size) -> List<PlainNote> {
+  breaks = pagination.paginate(night)
   var sung = List<PlainNote>(), is_held = false
-  for at, page in drawn(song) {
+  for at, page in pages_of(night) {
     shaded = shaded_ticks(page)
     start = (breaks.get(at - 1)?.end else 0) - shaded
     (tied_on, tied_back) = ties(page, stave)
@@ -222,18 +224,30 @@ fn sung_from(song: Str, stave: Size) -> List<PlainNote> {
 }
 
 test "singing through the pages gives every note once, in both parts" (phrases: List<Phrase>) {
-  (song, tune) = (written_out(singable(phrases)), meaning_of(phrases))
-  entrances = staged(song).entrances
-  his = List.filled_by(tune.cues.size, at => delayed(tune.cues[at].line, entrances[at].late))
-  expect sung_from(song, 0) == tune.notes
-  expect sung_from(song, 1) == his.flat_map(line => line)
+  (night, tune) = (staged(written_out(singable(phrases))), meaning_of(phrases))
+  expect sung_from(night, 0) == tune.notes
+  expect sung_from(night, 1) == echoed(tune, night)
+}
+
+test "the pages tell of the shorter evening, wherever the curtain falls" (
+  phrases: List<Phrase>,
+  pick: u16,
+) {
+  (bar, tune) = cut_short(phrases, pick)
+  night = staged_until(barred(singable(phrases)), bar)
+  expect sung_from(night, 0) == tune.notes
+  expect sung_from(night, 1) == echoed(tune, night)
+  expect_each_cue_whole_once(night)
+  pages = pages_of(night)
+  expect pages.sum(page => texts(page, "caption").size) == tune.cues.size
+  for page in pages { expect_tidy(page) }
 }
 
 test "a note can be held over several pages, and its pitch can be read on each" {
   (spelled, pitch) = each(("F#", 66), ("Fb", 64), ("F", 65))
   song = "F# [@ {spelled} {"- ".repeat(70)}F ]\nwords: a long one"
   (stave, start) = each((0, 2), (1, 2 + 2 * staged(song).entrances[0].late))
-  expect sung_from(song, stave).last_items(2) == [
+  expect sung_from(staged(song), stave).last_items(2) == [
     PlainNote { start, length: 142, pitch, word: "long" },
     PlainNote { start: start + 142, length: 2, pitch: 65, word: "one" },
   ]
@@ -244,7 +258,8 @@ test "a note that's held through the repeated beats is shown again where the sin
   song = "C ".repeat(20) + "[^ C Bb - - - - - ]\nwords: " + "_ ".repeat(21) + "long"
   expect drawn(song)[1].notes(0).map(note => (note.start, note.length, note.pitch, note.word))
     == [(0, 2, 60, ""), (2, 8, 70, "long"), (10, 4, 70, "")]
-  expect sung_from(song, 0).last() == PlainNote { start: 42, length: 12, pitch: 70, word: "long" }
+  expect sung_from(staged(song), 0).last()
+    == PlainNote { start: 42, length: 12, pitch: 70, word: "long" }
 }
 
 test "the beats that a page repeats are shaded, and it says what to do about them" {

@@ -106,6 +106,34 @@ pub fn meaning_of(phrases: [Phrase]) -> PlainSong {
   PlainSong { notes, cues, curtain: now }
 }
 
+// Like `written_out`, but every beat is a bar, so the curtain can fall inside any line or note.
+pub fn barred(phrases: [Phrase]) -> Text {
+  written_out(phrases)
+    .lines()
+    .map(line => if line.starts_with("words:") { copy line } else { line.replace(" ", " | ") })
+    .join("\n")
+}
+
+// Turns any number into one of the `barred` song's bars, and says what a curtain after it means.
+pub fn cut_short(phrases: [Phrase], pick: u16) -> (Int, PlainSong) {
+  whole = meaning_of(phrases)
+  bar = 1 + Int(pick) % (whole.curtain / 2)
+  var notes = List<PlainNote>()
+  for note in whole.notes {
+    length = List.filled_by(note.length, at => note.start + at).count(tick => tick / 2 < bar)
+    if length > 0 { notes.push(PlainNote { ..note, length }) }
+  }
+
+  (bar, PlainSong { notes, cues: whole.cues.filter(cue => cue.start / 2 < bar), curtain: 2 * bar })
+}
+
+// His lines, each as late as he is on the night.
+pub fn echoed(tune: PlainSong, night: Performance) -> List<PlainNote> {
+  List
+    .filled_by(tune.cues.size, at => delayed(tune.cues[at].line, night.entrances[at].late))
+    .flat_map(line => line)
+}
+
 pub fn plainly(notes: [Note]) -> List<PlainNote> {
   notes.map(note => PlainNote {
     start: note.start,

@@ -1,4 +1,6 @@
+import ./curtain { Misplaced }
 import ./helpers { Phrase, PlainCue, PlainSong, delayed, meaning_of, plainly, staged, written_out }
+import ./helpers { barred, cut_short, staged_until }
 
 fn delays(text: Str) -> List<Int> { staged(text).entrances.map(entrance => Int(entrance.late)) }
 
@@ -128,23 +130,37 @@ fn every_way(tune: PlainSong) -> List<(List<Int>, Int)> {
 // Up to four cues, each with some of the tune after it.
 type Verses = List<(Sign, Phrase, Phrase?)> where it.size <= 4
 
-test "he sings what trying every way would choose, or no way fits" (verses: Verses) {
+fn phrases_of(verses: Verses) -> List<Phrase> {
   var phrases = List<Phrase>()
   for (sign, line, rest) in verses {
     phrases.push(Phrase { ..line, sign })
     if rest is some(phrase) { phrases.push(Phrase { ..phrase, sign: none }) }
   }
 
-  tune = meaning_of(phrases)
+  phrases
+}
+
+fn expect_best_way(tune: PlainSong, stage: fn() -> Performance fails Mistake | Misplaced) {
   ways = every_way(tune)
   best = ways.map(way => way.1).max() else {
-    expect staged(written_out(phrases)) fails Mistake { .. }
+    expect stage() fails Mistake { .. }
     return
   }
 
   (plan, _) = ways.first_where(way => way.1 == best) else panic("some way is the best")
-  night = staged(written_out(phrases))
+  night = stage()
   expect night.entrances.map(entrance => Int(entrance.late)) == plan
   sung = List.filled_by(plan.size, index => delayed(tune.cues[index].line, plan[index]))
   expect plainly(night.his_notes()) == sung.flat_map(line => line)
+}
+
+test "he sings what trying every way would choose, or no way fits" (verses: Verses) {
+  phrases = phrases_of(verses)
+  expect_best_way(meaning_of(phrases), () => staged(written_out(phrases)))
+}
+
+test "so he does with an early curtain, wherever it falls" (verses: Verses, pick: u16) {
+  phrases = phrases_of(verses)
+  (bar, tune) = cut_short(phrases, pick)
+  expect_best_way(tune, () => staged_until(barred(phrases), bar))
 }

@@ -1,4 +1,5 @@
 import ./helpers { Phrase, delayed, meaning_of, singable, staged, written_out }
+import ./helpers { barred, cut_short, echoed, staged_until }
 import ./reading { Element, Picture, Stroke }
 import ./signs { Sign }
 import ./song { Accidental, Octave, Tempo }
@@ -17,6 +18,21 @@ test "both staves read back as they're sung, and are on the paper" (phrases: Lis
 
   width = picture.elements[0].get("width").to_int() else panic("the paper has a width")
   expect (tune.notes + sung).all(note => 190 + 44 * (note.start + note.length) < width - margin)
+}
+
+test "the score tells of the shorter evening, wherever the curtain falls" (
+  phrases: List<Phrase>,
+  pick: u16,
+) {
+  (bar, tune) = cut_short(phrases, pick)
+  night = staged_until(barred(singable(phrases)), bar)
+  picture = Picture(draw(night))
+  expect picture.notes(0) == tune.notes
+  expect picture.notes(1) == echoed(tune, night)
+  expect picture.places("spotlight").map(light => light.0)
+    == tune.cues.map(cue => 190 + 44 * cue.start)
+  expect picture.elements.filter(each => each.get("id") == "curtain").map(each => each.x())
+    == [176 + 88 * bar]
 }
 
 test "a note's tail shows how long it lasts" {

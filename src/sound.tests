@@ -1,4 +1,4 @@
-import ./helpers { staged }
+import ./helpers { staged, staged_until }
 
 // Decodes the WAV file as (left, right) pairs.
 fn listen(night: Performance) -> List<(Int, Int)> {
@@ -74,6 +74,19 @@ test "after the curtain he is alone, and the recording ends in silence" {
   expect peak(left[110_000..187_000]) == 0
   expect peak(left[187_000..]) > 1000
   expect peak(left.last_items(100)) <= 1
+}
+
+test "at an early curtain the chorus and the piano stop, and he holds his note and goes on" {
+  // The curtain falls after half a second. He enters at 4.25 seconds, and has six beats.
+  early = listen(staged_until("tempo: 240\n[@ C E | - - . G ] A", 1))
+  expect early[..187_000] == listen(staged("tempo: 240\n[@ C E ]"))[..187_000]
+  him = him_alone(early)
+  tick = measure.frames_per_tick(240)
+  expect him.size == 46 * tick + 66_150
+  for at in 34..46 {
+    heard = peak(him[at * tick..(at + 1) * tick])
+    expect if at is 42 | 43 { heard == 0 } else { heard > 1000 }
+  }
 }
 
 test "nothing clips, even when everyone holds the same note" {

@@ -74,3 +74,9 @@ code=0
 test "$code" = 1
 grep -q 'too long for a WAV file' err
 test ! -e long.wav
+
+# An early curtain makes it short enough, and one after its last bar changes nothing.
+head -n 2 long.song | "$PROGRAM" perform - --sound two.wav > report
+"$PROGRAM" perform long.song --curtain 2 --sound long.wav | cmp - report
+cmp long.wav two.wav
+"$PROGRAM" perform long.song --curtain 5000 --score /dev/stdout 2> err | cmp - long.svg

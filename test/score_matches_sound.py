@@ -79,14 +79,14 @@ def first_difference(one, other, by_more_than=0):
     return next(at for at, (a, b) in enumerate(zip(one, other)) if abs(a - b) > by_more_than)
 
 
-def onsets(song, numbers):
+def onsets(song, numbers, options):
     """Yields the frame at which the chorus is first heard to sing each note, and the one at which he is.
 
     The piano covers the chorus, but takes no notice of the words. So if one note's vowel is changed,
     the sound first differs where the chorus begins that note, and his voice where he does.
     """
     def perform(number):
-        run("perform", "-", "--sound", "vowel.wav", song=with_oo(song, number))
+        run("perform", "-", "--sound", "vowel.wav", *options, song=with_oo(song, number))
         return listen("vowel.wav")
 
     plain_left, plain_him = perform(None)
@@ -96,8 +96,8 @@ def onsets(song, numbers):
         yield first_difference(left, plain_left), first_difference(him, plain_him, by_more_than=1)
 
 
-def check(song, tempo):
-    run("perform", "-", "--score", "score.svg", "--sound", "sound.wav", song=song)
+def check(song, tempo, *options, cues_not_given=0):
+    run("perform", "-", "--score", "score.svg", "--sound", "sound.wav", *options, song=song)
     score = ElementTree.parse("score.svg").getroot()
     _, him = listen("sound.wav")
     frames_per_beat = 2 * round(RATE * 30 / tempo)
@@ -111,13 +111,13 @@ def check(song, tempo):
         return frame
 
     lights, figures, notes = positions(score, "#spotlight"), positions(score, "#broccoli"), his_notes(score)
-    assert len(lights) == len(figures) == song.count("[")
+    assert len(lights) == len(figures) == song.count("[") - cues_not_given
     assert not any(him[:frame_at(figures[0])]), "he is heard before he is seen"
     for light, figure in zip(lights, figures):
         assert figure > light and figure in [x for x, _ in notes]
 
     # The delay that a listener hears runs from the chorus's note in the spotlight to his own.
-    for light, figure, (theirs, his) in zip(lights, figures, onsets(song, map(chorus.index, lights))):
+    for light, figure, (theirs, his) in zip(lights, figures, onsets(song, map(chorus.index, lights), options)):
         assert 0 <= theirs - frame_at(light) < FADE_IN_FRAMES, f"the chorus is at {theirs} for {light}"
         assert 0 <= his - frame_at(figure) < FADE_IN_FRAMES, f"he is at {his} for {figure}"
 
@@ -132,3 +132,4 @@ def check(song, tempo):
 check(run("example"), 104)
 check(run("example", "--seed", "2"), 104)
 check("tempo: 173\n[? C#D . ] [~ Eb' - ] G [# G,A, ] [& B ] [^ F F ] [@ C ]", 173)
+check("tempo: 173\n[? C D ] E | [~ F G | - A ] [? B ]", 173, "--curtain", "2", cues_not_given=1)
