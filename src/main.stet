@@ -14,6 +14,7 @@ import ./performance { Performance }
 import ./report
 import ./score
 import ./signs
+import ./song
 import ./sound { Recording, TooLong }
 
 // Turns a school play's song, and the reasons the broccoli is late, into a round.
@@ -143,9 +144,30 @@ fn perform(
     }
   }
 
+  // Every output is made from a Performance, and there's only one. It's of the whole song, or of
+  // what's left by the curtain that was asked for.
+  claim performance.perform.calls.size <= 1
+  claim before performance.perform(performed) {
+    any notation.read_song(_) returned whole {
+      if last_bar is some(bar) {
+        any curtain.after_bar(written, number) returned short {
+          written == whole and number == bar.number and performed == short
+        }
+      } else {
+        performed == whole
+      }
+    }
+  }
+
+  // So nothing is touched if the curtain is refused. Old pages are removed later still.
+  claim before io.save_or_print(_, _) { performance.perform returned _ }
+  claim before prepare_folder(_, _, _, _, _) { performance.perform returned _ }
+  claim before save_pages(_, _) { performance.perform returned _ }
+
   input = io.reader_or_stdin(song_path)
   source = input.read_all()
   var tune = notation.read_song(source)
+  proof song.whole_song_is_performable(tune)
   if last_bar is some(bar) { tune = curtain.after_bar(tune, bar.number) }
   night = performance.perform(tune)
   protect_song(score_path, source, "--score")
@@ -183,8 +205,8 @@ fn perform(
 
 fn run(command: Command) {
   match command {
-    :perform(song, options) => perform(
-      song.path(),
+    :perform(file, options) => perform(
+      file.path(),
       options.curtain,
       options.score?.path(),
       options.sound?.path(),

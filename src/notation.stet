@@ -93,6 +93,7 @@ type Reader {
   wordless_from: Size? = none,  // The first note of the last line of tune, until it's given words.
 }
   claim @song.curtain >= 0 and is_melody(@song.notes, 0, @song.curtain)
+  claim (@song.bar_ends.last() else 0) <= @song.curtain
   claim if @open_cue is some(cue) { opens(cue, @song.notes, @song.curtain) }
   claim every cue in @closed_cues {
     closes(cue, @song.notes) and cue.end <= (@open_cue?.start else @song.curtain)
@@ -104,6 +105,8 @@ type Reader {
   }
 
 spec fn Reader.is_on_beat(self) -> Bool { @song.curtain % ticks_per_beat == 0 }
+
+spec fn Reader.is_at_bar_line(self) -> Bool { (@song.bar_ends.last() else 0) == @song.curtain }
 
 fn Reader.mistake(self, take message: Text) -> Mistake {
   Mistake { line_number: @line_number, message }
@@ -173,7 +176,7 @@ fn Reader.end_cue(edit self) {
 
 fn Reader.add_tune(edit self, line: Str) {
   proved require @is_on_beat()
-  claim if succeeds { @is_on_beat() }
+  claim if succeeds { @is_on_beat() and @is_at_bar_line() }
 
   @wordless_from = @song.notes.size
   for word in line.replace("|", " | ").replace("]", " ] ").replace("[", " [").words() {
@@ -221,8 +224,8 @@ fn Reader.set(edit self, name: Str, value: Str) {
 }
 
 fn Reader.add_line(edit self, line: Str) {
-  proved require @is_on_beat()
-  claim if succeeds { @is_on_beat() }
+  proved require @is_on_beat(), @is_at_bar_line()
+  claim if succeeds { @is_on_beat() and @is_at_bar_line() }
 
   if line.is_empty() or line.starts_with("#") { return }
   match line.cut(':') {
@@ -248,6 +251,7 @@ fn cue_of(cue: ClosedCue, tune: Song) -> Cue {
 }
 
 fn Reader.finish(self) -> Song {
+  proved require @is_at_bar_line()
   claim if succeeds { is_well_formed(result) }
 
   if @open_cue is some(cue) {

@@ -6,7 +6,7 @@ import ./notation { Mistake }
 import ./schedule { ByLateness, Slot, StillSinging }
 import ./signs { Lateness, Sign, max_lateness }
 import ./song { Cue, Note, Song, ticks_per_beat }
-import ./song { ends_with_last_beat_of, is_cue_of, is_melody, is_well_formed }
+import ./song { ends_with_last_beat_of, is_melody, is_performable }
 
 pub data Entrance {
   cue: Cue,
@@ -20,7 +20,7 @@ pub fn Entrance.end(self) -> Int { @cue.end + @late * ticks_per_beat }
 
 // Only `perform` makes one, so the report, the score and the sound can all rely on these claims.
 pub type Performance { pub readonly song: Song, pub readonly entrances: List<Entrance> }
-  claim is_well_formed(@song) and @entrances.size == @song.cues.size
+  claim is_performable(@song) and @entrances.size == @song.cues.size
 
   // He is never on time, he keeps to his sign, and he never drops a note.
   claim every i, entrance in @entrances {
@@ -69,20 +69,18 @@ spec fn end_of_lines(entrances: [Entrance], count: Int) -> Int {
   last.cue.end + last.late * ticks_per_beat
 }
 
-// Every note that the chorus sings between the cue's brackets has its echo among `sung`.
-pub spec fn is_answered(entrance: Entrance, chorus: [Note], sung: [Note]) -> Bool {
-  every written in chorus {
-    if entrance.cue.start <= written.start < entrance.cue.end {
-      any note in sung { is_echo(note, written, entrance.late) }
-    }
+// Every note of the cue's line has its echo among `sung`.
+pub spec fn is_answered(entrance: Entrance, sung: [Note]) -> Bool {
+  every written in entrance.cue.notes {
+    any note in sung { is_echo(note, written, entrance.late) }
   }
 }
 
 // All that he sings, in order. The score and the sound are made from this.
 pub fn Performance.his_notes(self) -> List<Note> {
-  // He echoes every note that the chorus sings between a cue's brackets, and sings no others.
-  claim every entrance in @entrances { is_answered(entrance, @song.notes, result) } by {
-    no_note_is_dropped(entrance, @song.notes, result)
+  // He echoes every note that's written between a given cue's brackets, and sings no others.
+  claim every entrance in @entrances { is_answered(entrance, result) } by {
+    no_note_is_dropped(entrance, result)
   }
 
   claim result.size == @song.cues.sum(cue => cue.notes.size)
@@ -147,7 +145,7 @@ spec fn stands_for(slots: [Slot], written: Song) -> Bool {
 }
 
 fn slots_for(written: Song) -> List<Slot> {
-  proved require is_well_formed(written)
+  proved require is_performable(written)
   claim result.size == written.cues.size and stands_for(result, written)
 
   chorus = harmony.pitch_by_tick(written.notes, written.curtain)
@@ -182,7 +180,7 @@ fn too_soon(cue: Cue, free_after: Int) -> Mistake {
 }
 
 pub fn perform(written: Song) -> Performance {
-  proved require is_well_formed(written)
+  proved require is_performable(written)
   claim if succeeds { result.song == written }
 
   // A song is only refused if there's no way to sing it, and no other way would be better.

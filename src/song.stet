@@ -1,4 +1,5 @@
-// A song as it's written. Time is counted in ticks from the first beat.
+// A song as it's written, or as far as an early curtain. Time is counted in ticks from the first
+// beat.
 import ./signs { Sign }
 
 // A beat can be split in two and no further.
@@ -47,7 +48,7 @@ pub data Cue {
   sign: Sign,
   start: Int,
   end: Int,  // The end of the last beat in which he sings, whatever rests come before the ].
-  notes: List<Note>,  // His line, at the times when the chorus sings it.
+  notes: List<Note>,  // His line at its written times, even past an early curtain.
   line_number: Int,
 }
 
@@ -77,25 +78,68 @@ pub spec fn ends_with_last_beat_of(notes: [Note], end: Int) -> Bool {
   end % ticks_per_beat == 0 and end - ticks_per_beat < last.start + last.length <= end
 }
 
-// His line is just the chorus's notes between the cue's start and end. It begins with a note on a
-// beat, and ends with the last beat in which he sings.
-pub spec fn is_cue_of(cue: Cue, chorus: [Note]) -> Bool {
-  cue.notes == chorus.filter(note => cue.start <= note.start < cue.end)
-    and is_melody(cue.notes, cue.start, cue.end)
+// His line begins with a note on a beat, and ends with the last beat in which he sings.
+pub spec fn has_line(cue: Cue) -> Bool {
+  is_melody(cue.notes, cue.start, cue.end)
     and cue.notes.size > 0
     and cue.notes[0].start == cue.start
     and cue.start % ticks_per_beat == 0
     and ends_with_last_beat_of(cue.notes, cue.end)
 }
 
+// His line is just the written notes between the cue's start and end.
+pub spec fn is_cue_of(cue: Cue, tune: [Note]) -> Bool {
+  cue.notes == tune.filter(note => cue.start <= note.start < cue.end) and has_line(cue)
+}
+
 // Every song that the notation gives is like this.
 pub spec fn is_well_formed(written: Song) -> Bool {
   written.notes.size > 0
     and is_melody(written.notes, 0, written.curtain)
+    and written.bar_ends.last() == written.curtain
     and every cue in written.cues {
       0 <= cue.start < cue.end <= written.curtain and is_cue_of(cue, written.notes)
     }
     and every i in 1..written.cues.size { written.cues[i - 1].end <= written.cues[i].start }
+}
+
+// This is the written note, unchanged apart from being let go if it's still held at the curtain.
+pub spec fn is_sung_until(sung: Note, written: Note, curtain: Int) -> Bool {
+  sung.start == written.start < curtain
+    and sung.start + sung.length == min(written.start + written.length, curtain)
+    and sung.spelling == written.spelling
+    and sung.syllable == written.syllable
+}
+
+// From the cue's start to its end, the chorus sings just his line, as far as the curtain.
+pub spec fn shares_line(cue: Cue, chorus: [Note], curtain: Int) -> Bool {
+  every his in cue.notes {
+    if his.start < curtain {
+      any theirs in chorus { is_sung_until(theirs, his, curtain) }
+    }
+  }
+    and every theirs in chorus {
+      if cue.start <= theirs.start < cue.end {
+        any his in cue.notes { is_sung_until(theirs, his, curtain) }
+      }
+    }
+}
+
+// Every song that's performed is like this. An early curtain may fall in the middle of a cue.
+pub spec fn is_performable(tune: Song) -> Bool {
+  tune.notes.size > 0
+    and is_melody(tune.notes, 0, tune.curtain)
+    and every cue in tune.cues {
+      0 <= cue.start < min(cue.end, tune.curtain)
+        and has_line(cue)
+        and shares_line(cue, tune.notes, tune.curtain)
+    }
+    and every i in 1..tune.cues.size { tune.cues[i - 1].end <= tune.cues[i].start }
+}
+
+pub proof fn whole_song_is_performable(written: Song) {
+  require is_well_formed(written)
+  claim is_performable(written)
 }
 
 expect Spelling { letter: :a }.pitch() == 69

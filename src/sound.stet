@@ -5,7 +5,7 @@ import ./hall { Hall }
 import ./measure
 import ./performance { Entrance, Performance, is_answered, is_echo }
 import ./piano
-import ./song { Note, Tempo, is_cue_of, ticks_per_beat }
+import ./song { Note, Tempo, has_line, shares_line, ticks_per_beat }
 import ./tone { Tone }
 import ./voices
 import ./wav { FrameCount }
@@ -64,12 +64,14 @@ spec fn is_heard_late(entrance: Entrance, chorus: [Tone], broccoli: [Tone], temp
 proof fn delay_is_heard(
   entrance: Entrance,
   tune: [Note],
+  curtain: Int,
   sung: [Note],
   chorus: [Tone],
   broccoli: [Tone],
   tempo: Tempo,
 ) {
-  require is_cue_of(entrance.cue, tune), is_answered(entrance, tune, sung)
+  require has_line(entrance.cue), entrance.cue.start < curtain
+  require shares_line(entrance.cue, tune, curtain), is_answered(entrance, sung)
   require sings(chorus, tune, tempo), sings(broccoli, sung, tempo)
   claim is_heard_late(entrance, chorus, broccoli, tempo)
 }
@@ -88,6 +90,7 @@ pub fn Recording.new(night: Performance) -> Recording {
     delay_is_heard(
       entrance,
       night.song.notes,
+      night.song.curtain,
       night.his_notes(),
       result.chorus.tones,
       result.broccoli.tones,

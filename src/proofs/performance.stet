@@ -25,19 +25,15 @@ proof fn lines_join_into_a_melody(night: Performance, count: Int) {
   }
 }
 
-proof fn no_note_is_dropped(entrance: Entrance, chorus: [Note], sung: [Note]) {
-  require is_cue_of(entrance.cue, chorus), is_whole(entrance.cue, entrance)
+proof fn no_note_is_dropped(entrance: Entrance, sung: [Note]) {
+  require is_whole(entrance.cue, entrance)
   require every note in entrance.notes { sung.has(note) }
-  claim is_answered(entrance, chorus, sung)
-
-  prove every written in chorus {
-    if entrance.cue.start <= written.start < entrance.cue.end { entrance.cue.notes.has(written) }
-  }
+  claim is_answered(entrance, sung)
 }
 
 // The slots allow just the plans that he can sing, and rate each as the song does.
 proof fn slots_pose_the_same_choice(slots: [Slot], written: Song) {
-  require is_well_formed(written), stands_for(slots, written), slots.size == written.cues.size
+  require is_performable(written), stands_for(slots, written), slots.size == written.cues.size
   claim every plan: List<Lateness> {
     schedule.is_allowed(slots, plan) == is_singable(written, plan)
   }
