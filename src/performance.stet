@@ -151,6 +151,7 @@ fn slots_for(written: Song) -> List<Slot> {
   chorus = harmony.pitch_by_tick(written.notes, written.curtain)
   var slots = List<Slot>()
   for index, cue in written.cues {
+    // Each cue so far has its slot.
     invariant slots.size == index and stands_for(slots, written)
 
     var merits: ByLateness = [0; max_lateness + 1]

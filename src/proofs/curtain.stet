@@ -13,11 +13,6 @@ proof fn cues_are_in_order(written: Song, count: Int) {
 proof fn line_is_shared(cue: Cue, sung: [Note], written: [Note], curtain: Int) {
   require is_cue_of(cue, written), is_tune_until(sung, written, curtain)
   claim shares_line(cue, sung, curtain)
-
-  prove every his in cue.notes { written.has(his) }
-  prove every note in written {
-    if cue.start <= note.start < cue.end { cue.notes.has(note) }
-  }
 }
 
 proof fn short_song_is_performable(short: Song, written: Song) {
