@@ -12,6 +12,7 @@ Build it with `stet build -o broccoli`, and then:
     ./broccoli example --seed 7 | ./broccoli perform - --sound seven.wav
     ./broccoli perform songs/lament.song --score lament.svg
     ./broccoli perform harvest.song --pages class
+    ./broccoli perform harvest.song --curtain 8 --sound friday.wav --pages friday
     ./broccoli signs
 
 The score is one long strip, so open it in a browser and scroll to the right. A mistake in a song
@@ -23,6 +24,18 @@ and `--sound` only if it's empty or begins with `RIFF`. That goes for a file und
 including one that standard output is appended to. For any other file, the program exits with 2,
 saves no output and prints no report. It looks before it saves, so a file that another program
 changes meanwhile isn't protected. Nor is one that the shell empties for `>`.
+
+## An early curtain
+
+`--curtain BAR` brings the curtain down at the end of that bar, numbered as in the report. The chorus
+and the piano stop there, and the chorus lets go of a note that it's holding. A cue that would have
+come later is never given, so he can't be too busy for it. If the curtain falls in the middle of a
+cue, he still sings all of its line. His entrances are chosen afresh, against what the chorus sings
+that evening.
+
+The whole song is still read, so a mistake in it is refused wherever it is. If BAR isn't a whole
+number from 1 up, or the song has fewer bars, or the chorus would have only rests, the program exits
+with 2, prints no report, and saves and removes nothing.
 
 ## Pages for the class
 
@@ -82,15 +95,22 @@ in which he sings, even if he sings only its first half, so `[~ C . . ]` is the 
 ## What's proved, and what's tested
 
 **Proved,** for every song that the program reads:
-- His line is exactly the chorus's notes between the cue's brackets, and none is held across either.
+- His line is exactly the written notes between the cue's brackets, and none is held across either.
   It ends with the last beat in which he sings. Reading the text, including where each bracket
-  falls, is only tested.
-- No two signs share any lateness. Each cue gets one entrance, which is never on time, and is
-  within its sign's range.
+  and bar line falls, is only tested.
+- With `--curtain`, the chorus sings just the notes that begin before that bar's end, and lets go
+  there. Just the cues that begin before then are given, each with its whole line. With the last
+  bar, the song that's performed is the same as without `--curtain`.
+- A bar from 1 up is refused just when the song has fewer, or no note begins before its end, and
+  then nothing is saved or removed. Reading BAR, the messages and the exit code are only tested.
+- A run stages one performance, which is all that the report, the score, the sound and the pages
+  have to go on. That each of them shows it truly is proved only as far as this list says.
+- No two signs share any lateness. Each cue that's given gets one entrance, which is never on time,
+  and is within its sign's range.
 - The notes that the score and the sound are given for him are all those of his lines and no
   others, each with its pitch, length and syllable, and as late as its entrance. No two overlap.
 - A song is only refused for its cues if there's no way to finish each line's last note before the
-  next line. Otherwise no such way has a higher harmony rating against the written tune,
+  next line. Otherwise no such way has a higher harmony rating against what the chorus sings,
   added up over all the cues, and none that's just as good enters sooner at any cue. The intervals
   rank as NOTES.md says, but their exact points are only tested.
 - The performance ends at the curtain or with the last beat in which he sings, whichever is later.
@@ -124,6 +144,8 @@ pages.
 - Reading the notation, and choosing the entrances from the text onward, are compared with plain
   models on generated songs. The signs that a refusal offers are tried for every pair of signs.
   Moving a `]` past rests is tried on generated songs.
+- Generated songs are cut short at any beat, even inside a cue or a note. Their entrances are
+  compared with the plain model's, and their scores and pages are read back.
 - Generated scores are read back: every note's time, length, pitch, word and hyphen on both staves,
   and each spotlight, figure and ruler, with the delay that it states. A script measures the
   drawings' outlines, to see that the spotlights are empty. The words are checked for room against
@@ -132,7 +154,7 @@ pages.
   number, distance, rulers and caption, and the size and room of all the text, even with a cue on
   every beat. That relies on the viewer setting each text to the width that the page gives it.
 - Every frame of one short song is compared with a plain mix. A script times both the chorus and him
-  at each cue of three saved sounds, and compares that with the saved scores, to within about 2 ms.
+  at each cue of four saved sounds, and compares that with the saved scores, to within about 2 ms.
 - The piano's chords, the voices, the captions, the report, that two runs give the same files, and
   that an output which goes down a pipe arrives whole and alone.
 
