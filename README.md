@@ -94,53 +94,63 @@ in which he sings, even if he sings only its first half, so `[~ C . . ]` is the 
 
 ## What's proved, and what's tested
 
-**Proved,** for every song that the program reads:
+The proofs begin once a song has been read. They end with what's handed over to be printed, drawn or
+mixed. So these are only tested: reading the song and BAR, including where each bracket and bar line
+falls; turning a note's name into a pitch, and the tempo into time; the messages and exit codes; and
+that the report, the score, the sound and the pages truly show what was worked out.
+
+**Proved about his lines and entrances:**
 - His line is exactly the written notes between the cue's brackets, and none is held across either.
-  It ends with the last beat in which he sings. Reading the text, including where each bracket
-  and bar line falls, is only tested.
-- With `--curtain`, the chorus sings just the notes that begin before that bar's end, and lets go
-  there. Just the cues that begin before then are given, each with its whole line. With the last
-  bar, the song that's performed is the same as without `--curtain`.
-- A bar from 1 up is refused just when the song has fewer, or no note begins before its end, and
-  then nothing is saved or removed. Reading BAR, the messages and the exit code are only tested.
-- A run stages one performance, which is all that the report, the score, the sound and the pages
-  have to go on. That each of them shows it truly is proved only as far as this list says.
-- No two signs share any lateness. Each cue that's given gets one entrance, which is never on time,
-  and is within its sign's range.
-- The notes that the score and the sound are given for him are all those of his lines and no
-  others, each with its pitch, length and syllable, and as late as its entrance. No two overlap.
-- A song is only refused for its cues if there's no way to finish each line's last note before the
-  next line. Otherwise no such way has a higher harmony rating against what the chorus sings,
-  added up over all the cues, and none that's just as good enters sooner at any cue. The intervals
-  rank as NOTES.md says, but their exact points are only tested.
+  It ends with the last beat in which he sings.
+- Each cue that's given gets one entrance, which is never on time, and is within its sign's range.
+  No two signs share any lateness.
+- His part has all the notes of his lines and no others. Each keeps its pitch, length and syllable,
+  and is as late as its entrance. No two overlap.
+- A song is only refused for its cues if he has no way to finish each line before the next.
+- No other entrances that he could sing would harmonize better with the chorus, in total. None that
+  are just as good come sooner at any cue. The intervals rank as NOTES.md says, but their exact
+  points are only tested.
 - The performance ends at the curtain or with the last beat in which he sings, whichever is later.
-  The lengths of the sound and the score that follow from that are only tested.
-- The mixer is given every note of the chorus's and of his, at its time and for its length. So each
-  of his entrances is just its lateness after the same note in the chorus, and the recording is long
-  enough for his last note. Turning those notes into samples is only tested, and so is refusing a
-  sound only when it's too long.
-- The scale for distance on the score and the scale for time in the sound are in exact proportion.
-  Drawing things at their places on that scale is only tested.
+
+**Proved about `--curtain`:**
+- The chorus sings just the notes that begin before that bar's end, and lets go there. Just the cues
+  that begin before then are given, each with its whole line. That the piano stops is only tested.
+- With the last bar, the song that's performed is the same as without `--curtain`.
+- A bar from 1 up is refused just when the song has fewer, or no note begins before its end. Then
+  nothing is saved or removed.
+- A run works out one performance, and makes all its outputs from that one.
+
+**Proved about the sound, the score and the pages:**
+- The mixer is given every note of the chorus's and of his, at its time and for its length. Each of
+  his entrances is just its lateness after the same note in the chorus, and the recording is long
+  enough for his last note. That a sound is only refused when it's too long is only tested.
+- The score's scale of distance and the sound's scale of time are in exact proportion. That a beat
+  is a centimetre on a page is only tested.
 - The place that's chosen for him is at least a beat from every spotlight, or else in front of the
-  stage. His excuse's is always at least a beat from them. That the drawings fit is only tested.
-- Nothing is saved until each output's file, if it's an ordinary one with anything in it, has been
-  seen to begin with `<svg` for the score or `RIFF` for the sound. That a link or a stream leads to
-  the file that was looked at is only tested, and so is saving when it's allowed.
-- Pages begin and end by the rules above. Every beat is on exactly one page as a beat that isn't
-  repeated, and each cue's spotlight and figure fall together on exactly one page.
-- The notes that a page is given to draw, apart from the repeated beats, are just those that are sung
-  in its beats, in order. Each has its pitch, a tie wherever it's cut, and its syllable only at its
-  start. Drawing them, the shading and the distance in centimetres are only tested.
+  stage. The place for what detained him is always at least a beat from them.
+- Pages begin and end by the rules above. Apart from the repeats, every beat is on exactly one page.
+  Each cue's spotlight and figure fall together on exactly one page.
+- Apart from the repeats, a page's share of a part is just the notes that are sung in its beats, in
+  order. Each keeps its pitch, is tied wherever it's cut, and has its syllable only at its start.
+
+**Proved about your files:**
+- Neither the score nor the sound is saved until both their files have been looked at. An ordinary
+  file with anything in it has to begin with `<svg` for the score, or `RIFF` for the sound.
 - A page is only saved where there was seen to be nothing, an empty file or one that begins with
-  `<svg`. A file is only removed once saving has ended without a failure, and it has been seen to
-  begin with `<svg`. That every page is saved and that only names past the last are removed is only
-  tested, and so is finding every reason to refuse the pages before anything is saved.
+  `<svg`.
+- A file is only removed once saving has ended without a failure, and it has been seen to begin with
+  `<svg`. That it's a page past the last is only tested.
 
-**Checked by the compiler:** only src/main.stet can reach a file, the clock or anything else outside
-the program, and it changes files only by saving them, making the pages' folder and removing old
-pages.
+Any SVG that begins with `<svg` passes these checks, and so does any WAV for the sound, even if this
+program didn't make it. It's only tested that every output is saved when it's allowed, that a refused
+output stops the others as described above, and that a link or a stream leads to the file that was
+looked at.
 
-**Only tested:**
+**Checked by the compiler:** only src/main.stet, with its part src/page_folder.stet, can reach a
+file, the clock or anything else outside the program. It changes files only by saving them, making
+the pages' folder and removing old pages.
+
+**How the rest is tested:**
 - Reading the notation, and choosing the entrances from the text onward, are compared with plain
   models on generated songs. The signs that a refusal offers are tried for every pair of signs.
   Moving a `]` past rests is tried on generated songs.
