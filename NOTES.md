@@ -1,9 +1,7 @@
 # Notes
 
 ## Open questions
-- **If `--curtain` falls in the middle of a cue, should he sing all of its line?** He does, since he
-  never drops a note (rule 2). So he may sing notes that the chorus never reached, and he holds one
-  that they let go.
+None.
 
 ## Rules that must always hold
 1. He never enters on time. He is always late by an amount that his sign allows.
@@ -24,6 +22,9 @@
     both parts.
 13. The report, the score, the sound and the pages all tell of the same evening.
 14. With the song's last bar for `--curtain`, everything is exactly as it is without it.
+15. A run that's refused, or stopped while its sound is being made, leaves my score, sound, pages and
+    songs as they were.
+16. The report names every page that was removed, and no other.
 
 ## Other rules
 - His line is the stretch of the written tune in the brackets. The chorus sings it on time, as far
@@ -31,6 +32,8 @@
 - `--curtain BAR` ends the chorus and the piano with that bar, and the chorus lets go of a note that
   it's holding. A cue is given only if its first note comes before then. The entrances, the piano's
   key and its chords are chosen from what's sung that evening.
+- If the curtain falls in the middle of a cue, he sings all of its line. So he may sing notes that
+  the chorus never reached, and he holds one that they let go.
 - A BAR that isn't a whole number from 1 up is refused first. Then comes a mistake anywhere in the
   notation, then a curtain that's past the last bar or before the first note, then a cue that he's
   too busy for, and then the outputs.
