@@ -533,3 +533,16 @@ test "a mistake is refused wherever it is, and the whole song is kept safe" with
       == refusal("--score would overwrite the song")
   })
 }
+
+test "a sound that's refused leaves the old score" with scenarios {
+  (sound, message) = each(
+    ("nope/a.wav", "\"nope/a.wav\": no such file or folder"),
+    ("old.svg", "--sound would overwrite the score"),
+  )
+  with_tool(() => {
+    write_file("a.song", "[? C D E ] F G -\n")
+    write_file("old.svg", "")
+    expect run_command("perform a.song --score old.svg --sound {sound}") == refusal(message)
+    expect read_file("old.svg") == ""
+  })
+}
