@@ -1,5 +1,7 @@
 // These tests run the real main on a simulated machine.
-import server/scenarios { CommandResult, read_file, read_file_bytes, run_command, write_file }
+import sim
+import server/scenarios { CommandResult, main_host, read_file, read_file_bytes, run_command }
+import server/scenarios { start_command, write_file }
 
 const scale = "title: Scale\ntempo: 120\nC | C [? C D E | F G A ] B C'\n"
 const short_song = "tempo: 104\n[? C D E ] F G -\n"
@@ -544,5 +546,98 @@ test "a sound that's refused leaves the old score" with scenarios {
     write_file("old.svg", "")
     expect run_command("perform a.song --score old.svg --sound {sound}") == refusal(message)
     expect read_file("old.svg") == ""
+  })
+}
+
+// Every file and folder on the machine.
+fn whole_disk() -> (Map<Text, List<u8>>, List<Text>) {
+  main_host().edit_disk(disk => (copy disk.files, disk.folders.keys().sorted()))
+}
+
+const one_beat = "tempo: 240\n[? C ]\n"
+const old_sound = "RIFF of another evening"
+
+// Another evening's outputs, each with its contents.
+const old_evening: List<(Text, Text)> = [
+  ("h.wav", old_sound),
+  ("h.svg", old_page),
+  ("out/page-001.svg", old_page),
+  ("out/page-002.svg", old_page),
+  ("out/page-003.svg", old_page),
+]
+
+const new_evening = "perform new.song --score h.svg --sound h.wav --pages out"
+
+fn with_old_evening(scene: fn()) {
+  with_tool(() => {
+    for (name, text) in old_evening { write_file(name, text) }
+    write_file("new.song", one_beat)
+    scene()
+  })
+}
+
+// The old evening's files that have been replaced or removed.
+fn changed_files() -> List<Text> {
+  old_evening.filter(((name, text)) => read_file(name) != text).map(((name, _)) => copy name)
+}
+
+test "a run saves every output, or is refused and changes nothing at all" with scenarios {
+  score = each("h.svg", "both", "nope/a", "out", "song/a", "new/a", "new/class/a", "new/class/b/a")
+  sound = each("h.wav", "./both", "nope/b", "out", "b/", "new/b", "new/class/c", "new/other/b")
+  folder = each("", "out", "new/class")
+  is_too_long = each(false, true)
+  with_old_evening(() => {
+    if is_too_long { write_file("new.song", "tempo: 30\nC" + " -".repeat(13_000)) }
+    before = whole_disk()
+    pages = if folder == "" { "" } else { " --pages {folder}" }
+    ended = run_command("perform new.song --score {score} --sound {sound}{pages}")
+    has_places = [score, sound].all(name => match name {
+      "h.svg" | "h.wav" | "both" | "./both" => true
+      "new/a" | "new/b" | "new/class/a" | "new/class/c" => folder == "new/class"
+      else => false
+    })
+
+    if has_places and (score, sound) != ("both", "./both") and not is_too_long {
+      expect ended.exit_code == 0 and read_file(score)?.ends_with("</svg>\n") == true
+      expect read_file(score) != old_page
+      expect read_file_bytes(sound.trim_prefix("./"))?.size == 44 + 4 * (22_052 + 66_150)
+      expect folder == "" or read_file("{folder}/page-001.svg")?.contains(">Page 1 of 1<") == true
+    } else {
+      expect ended.exit_code == if ended.stderr.contains("too long") { 1 } else { 2 }
+      expect ended.stdout == "" and whole_disk() == before
+    }
+  })
+}
+
+// Runs `new_evening`, and calls `meanwhile` just before this one of its file operations, with the
+// process and whether all of its sound has been written. Returns none if it ends before that one.
+fn interrupt(operation: Int, meanwhile: concurrent fn(Int)) -> (CommandResult, Bool)? {
+  (ended, was_made) = sim.pause_at_file_operation(
+    operation,
+    1m,
+    () => {
+      run = start_command(new_evening)
+      exit_code = run.wait_for_exit(1m) else -1
+      CommandResult { exit_code, stdout: run.stdout(), stderr: run.stderr() }
+    },
+    process => {
+      is_made = whole_disk().0.any((_, bytes) => bytes.size == 44 + 4 * (22_052 + 66_150))
+      meanwhile(process)
+      is_made
+    },
+  )
+
+  (ended, try was_made)
+}
+
+// More than `new_evening` ever makes.
+const most_operations = 200
+
+test "a run that's stopped at any point before its sound is whole changes nothing" with scenarios {
+  operation = each(1..=most_operations)
+  with_old_evening(() => {
+    (_, was_made) = interrupt(operation, process => sim.kill(process)) else return
+    expect operation < most_operations
+    expect was_made or changed_files().is_empty()
   })
 }
