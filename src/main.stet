@@ -1,5 +1,5 @@
 // The command line. This is the only module that reads or writes anything.
-part page_folder
+part page_folder, saving
 
 import cli
 import file_details
@@ -48,8 +48,6 @@ Example is cli.Cli { seed as "--seed N" }
 
 // An output was given a name that's needed for something else.
 data NameClash { message: Text }
-
-const sound_over_score = "--sound would overwrite the score"
 
 // Only `perform` changes any file, and only by saving its outputs and removing old pages.
 claim never uses files except [files.read, perform]
@@ -101,7 +99,8 @@ fn perform(
   claim never uses files except [
     files.read,
     io.save_or_print,
-    prepare_folder,
+    io.make_folders,
+    io.remove_folder_if_empty,
     save_pages,
     remove_pages_past,
   ]
@@ -161,7 +160,7 @@ fn perform(
 
   // So nothing is touched if the curtain is refused. Old pages are removed later still.
   claim before io.save_or_print(_, _) { performance.perform returned _ }
-  claim before prepare_folder(_, _, _, _, _) { performance.perform returned _ }
+  claim before io.make_folders(_, _) { performance.perform returned _ }
   claim before save_pages(_, _) { performance.perform returned _ }
 
   input = io.reader_or_stdin(song_path)
@@ -170,34 +169,17 @@ fn perform(
   proof song.whole_song_is_performable(tune)
   if last_bar is some(bar) { tune = curtain.after_bar(tune, bar.number) }
   night = performance.perform(tune)
-  protect_song(score_path, source, "--score")
-  protect_song(sound_path, source, "--sound")
-  protect_other_files(score_path, "<svg", "--score would overwrite a file that isn't a score")
-  protect_other_files(sound_path, "RIFF", "--sound would overwrite a file that isn't a sound")
   pages = pages_path.map(folder => (folder, Booklet(night)))
-  if pages is some((folder, booklet)) {
-    prepare_folder(folder, booklet, source, score_path, sound_path)
-  }
+  plan = Plan { night, source, score: score_path, sound: sound_path, pages }
+  check_outputs(plan)
+  rehearse_save(plan, plan.sound)
 
   // This is asked before saving, which would give the name to a new file.
   is_printed = is_standard_output(score_path) or is_standard_output(sound_path)
-  if score_path is some(path) { io.save_or_print(path, add => add(score.draw(night))) }
-  if sound_path is some(path) {
-    // Two names can only be compared once the file exists.
-    if score_path is some(other) and io.is_same_file(path, other) {
-      fail NameClash { message: sound_over_score }
-    }
-
-    recording = Recording(night)
-    io.save_or_print(path, add => recording.write(add))
-  }
+  save_outputs(plan)
 
   var text = report.write(night)
-  if pages is some((folder, booklet)) {
-    save_pages(folder, booklet)
-    remove_pages_past(folder, booklet.pages.size)
-    text.add(report.list_pages(night, booklet.pages))
-  }
+  if plan.pages is some((_, booklet)) { text.add(report.list_pages(night, booklet.pages)) }
 
   // An output would be spoiled by a report on the end of it.
   if is_printed { io.print_error(text.trim_suffix("\n")) } else { io.write_stdout(text) }

@@ -103,7 +103,8 @@ test "--score saves an SVG file, and nothing overwrites it or the song" with sce
       == CommandResult { exit_code: 2, stderr: "broccoli: --score would overwrite the song\n" }
     expect run_command("perform song --score out --sound ./out")
       == CommandResult { exit_code: 2, stderr: "broccoli: --sound would overwrite the score\n" }
-    expect read_file("song") == scale
+    expect read_file("song") == scale and read_file("out") is none
+    expect run_command("perform song --score out").exit_code == 0
     expect read_file("out")?.starts_with("<svg ") == true
   })
 }
@@ -129,10 +130,10 @@ test "the song that's performed is named, whatever the other output would replac
   })
 }
 
-test "the score stays if the sound can't be saved" with scenarios {
+test "no score is saved if the sound's folder is missing" with scenarios {
   with_tool(() => {
     expect run_command("perform song --score out.svg --sound nowhere/out.wav").exit_code == 2
-    expect read_file("out.svg")?.ends_with("</svg>\n") == true
+    expect read_file("out.svg") is none
   })
 }
 
@@ -609,8 +610,9 @@ test "a run saves every output, or is refused and changes nothing at all" with s
   })
 }
 
-// Runs `new_evening`, and calls `meanwhile` just before this one of its file operations, with the
-// process and whether all of its sound has been written. Returns none if it ends before that one.
+// Runs `new_evening`, and calls `meanwhile` just before this one of its file operations, with its
+// process. Returns how it ended and whether all of its sound had been written by then, or none if
+// it made fewer operations.
 fn interrupt(operation: Int, meanwhile: concurrent fn(Int)) -> (CommandResult, Bool)? {
   (ended, was_made) = sim.pause_at_file_operation(
     operation,

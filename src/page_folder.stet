@@ -40,6 +40,10 @@ fn destination(output: Path?) -> Path? {
   if existing.kind is :file { path } else { none }
 }
 
+fn is_same_place(one: Path, other: Path) -> Bool {
+  io.is_within(one, other) and io.is_within(other, one)
+}
+
 fn has_page_name(path: Path, folder: Path) -> Bool {
   name = path.name()?.bytes.utf8() else return false
   page_names.is_page(name) and io.is_within(path, "{folder}/{name}")
@@ -76,39 +80,23 @@ fn check_folder(folder: Path, count: Int, source: [u8], outputs: [Path]) {
   for number in 1..count + 1 { protect_from_page(page_path(folder, number)) }
 }
 
-// Fails as saving the sound would, which otherwise isn't found out until the score has been saved.
-fn check_sound(night: Performance, score_path: Path?, sound_path: Path?) {
-  if sound_path is none { return }
-  if (destination(score_path), destination(sound_path)) is (some(one), some(other))
-      and io.is_within(one, other)
-      and io.is_within(other, one) {
-    fail NameClash { message: sound_over_score }
+// The names that a path is spelled with. The root's is empty.
+fn names_in(path: Path) -> List<Text> {
+  var names = List<Text>()
+  for at, name in path.display().split('/').list() {
+    if name != "." and (name != "" or at == 0) { names.push(name) }
   }
 
-  _ = Recording(night)
+  names
 }
 
-// Makes every check that has to come before anything is saved. The sound's refusals come before the
-// pages', and before the folder is touched. It's only made this early if another output needs it.
-fn prepare_folder(
-  folder: Path,
-  booklet: Booklet,
-  source: [u8],
-  score_path: Path?,
-  sound_path: Path?,
-) {
-  claim never uses files except [files.read, io.make_folders]
-
-  outputs = [score_path, sound_path].filter_map(output => output)
-  check_folder(folder, booklet.pages.size, source, outputs) catch e {
-    check_sound(booklet.night, score_path, sound_path)
-    fail e
-  }
-
-  if outputs.any(output => destination(output) is some(path) and io.is_within(path, folder)) {
-    check_sound(booklet.night, score_path, sound_path)
-    io.make_folders(folder)
-  }
+// Making the pages' folder would make the output's too. The program may not look at the folders
+// above the pages', so for those it goes by their spelling.
+fn comes_with_folder(output: Path, folder: Path) -> Bool {
+  path = destination(output) else return false
+  var above = names_in(path)
+  name = above.pop() else return false
+  names_in(folder).first_items(above.size) == above or is_same_place(path, "{folder}/{name}")
 }
 
 fn save_pages(folder: Path, booklet: Booklet) {

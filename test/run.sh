@@ -66,6 +66,19 @@ cmp piped.svg a.svg
 "$PROGRAM" perform harvest.song --score /dev/stdout >> piped.svg 2> err
 cat a.svg a.svg | cmp - piped.svg
 
+# One reader can take the score from one pipe, and then the sound from another.
+mkfifo second_pipe
+timeout 60 cat pipe second_pipe > piped &
+timeout 60 "$PROGRAM" perform harvest.song --score pipe --sound second_pipe | cmp - report
+wait
+cat a.svg a.wav | cmp - piped
+
+# A refused run sends nothing down a pipe.
+for name in nope/a.wav /dev/stdout; do
+  test -z "$("$PROGRAM" perform short.song --score /dev/stdout --sound "$name" 2> err)"
+  test -s err
+done
+
 # A very long song has a score, and is refused a sound that no WAV file could hold.
 yes '[~ C D EF G ] [# A - . B ] C C C C' | head -n 5000 > long.song
 "$PROGRAM" perform long.song --score long.svg | grep -q 'Notes due: 35000. Notes sung: 35000.'
