@@ -176,10 +176,12 @@ fn perform(
 
   // This is asked before saving, which would give the name to a new file.
   is_printed = is_standard_output(score_path) or is_standard_output(sound_path)
-  save_outputs(plan)
+  var removed = List<Text>()
+  save_outputs(plan, edit removed)
 
   var text = report.write(night)
   if plan.pages is some((_, booklet)) { text.add(report.list_pages(night, booklet.pages)) }
+  if not removed.is_empty() { text.add("{report.list_removed(removed)}\n") }
 
   // An output would be spoiled by a report on the end of it.
   if is_printed { io.print_error(text.trim_suffix("\n")) } else { io.write_stdout(text) }

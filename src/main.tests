@@ -284,7 +284,8 @@ test "nothing is saved if the pages' folder is a file" with scenarios {
 
 test "old pages past the last are removed, and nothing else" with scenarios {
   tune = "[? C D E ] F G -\n"
-  stale = ["page-002.svg", "page-007.svg", "page-1000.svg"]
+  huge = "1".repeat(30)
+  stale = ["002", "007", "010", "999", "1000", huge].map(digits => "page-{digits}.svg")
   kept = [
     ("page-003.svg", tune),
     ("page-004.svg", ""),
@@ -299,10 +300,14 @@ test "old pages past the last are removed, and nothing else" with scenarios {
     for name in stale { write_file("out/{name}", old_page) }
     for (name, text) in kept { write_file("out/{name}", text) }
     ended = run_command("perform {each("-", "out/page-003.svg")} --pages out", input: tune)
-    expect ended.exit_code == 0 and ended.stdout.ends_with("3.\n\nPage 1: beats 1 to 6. Cues: 1.\n")
+    expect ended.exit_code == 0
+      and ended.stdout.ends_with(
+        "3.\n\nPage 1: beats 1 to 6. Cues: 1.\nOld pages removed: 2, 7, 10, 999, 1000, {huge}.\n"
+      )
     expect has_page(1, 1)
     for name in stale { expect read_file("out/{name}") is none }
     for (name, text) in kept { expect read_file("out/{name}") == text }
+    expect run_command("perform - --pages out", input: tune).stdout.ends_with("6. Cues: 1.\n")
   })
 }
 
@@ -453,6 +458,7 @@ test "an early curtain leaves only its own pages in the folder" with scenarios {
     Notes due: 4. Notes sung: 4.
 
     Page 1: beats 1 to 20. Cues: 1.
+    Old pages removed: 2.
 
     """
   with_tool(() => {
@@ -641,5 +647,34 @@ test "a run that's stopped at any point before its sound is whole changes nothin
     (_, was_made) = interrupt(operation, process => sim.kill(process)) else return
     expect operation < most_operations
     expect was_made or changed_files().is_empty()
+  })
+}
+
+test "the report's last line names just the pages that have gone" with scenarios {
+  (second, third) = (each(Occupant.all), each(Occupant.all))
+  with_tool(() => {
+    occupants = [(2, second.contents), (3, third.contents)]
+    for (number, contents) in occupants {
+      if contents is some(text) { write_file("out/page-00{number}.svg", text) }
+    }
+
+    ended = run_command("perform song --pages out")
+    gone = occupants
+      .filter(((number, had)) => had is not none and read_file("out/page-00{number}.svg") is none)
+      .map(((number, _)) => "{number}")
+    line = if gone.is_empty() { "" } else { "Old pages removed: {gone.join(", ")}.\n" }
+    expect ended == CommandResult { stdout: run_command("perform song --pages new").stdout + line }
+  })
+}
+
+test "a score and a sound among the pages aren't counted as removed" with scenarios {
+  with_tool(() => {
+    write_file("long.song", two_pages)
+    expect run_command(
+      "perform long.song --pages class --score class/strip.svg --sound class/round.wav"
+    ).stdout.ends_with("8.\n\nPage 1: beats 1 to 20. Cues: 1.\nPage 2: beats 21 to 32. Cues: 2.\n")
+    expect run_command("perform long.song --curtain 2 --pages class").stdout
+      .ends_with("Notes sung: 4.\n\nPage 1: beats 1 to 8. Cues: 1.\nOld pages removed: 2.\n")
+    for name in ["strip.svg", "round.wav"] { expect read_file_bytes("class/{name}") is not none }
   })
 }

@@ -120,13 +120,16 @@ fn is_old_page(path: Path) -> Bool {
     and (begins_as_score(path) catch io.Error { reason: :denied, .. } { false })
 }
 
-fn remove_pages_past(folder: Path, last: Int) {
+fn remove_pages_past(folder: Path, last: Int, edit removed: List<Text>) {
   claim never uses files except [files.read, io.remove]
   claim before io.remove(path, _) { was_seen_as_score(path) }
 
   for name in io.list_names(folder) {
     if not page_names.is_past(name, last) { continue }
     path: Path = "{folder}/{name}"
-    if is_old_page(path) { io.remove(path) }
+    if is_old_page(path) {
+      io.remove(path)
+      removed.push(name)
+    }
   }
 }

@@ -18,6 +18,17 @@ pub fn is_past(name: Str, last: Int) -> Bool {
   number > last
 }
 
+// The numbers of the pages that have these names, lowest first. They're text, since a name may have
+// too many digits to count to.
+pub fn numbers_in(names: [Text]) -> List<Text> {
+  numbers = names.filter_map(name => {
+    digits = try digits_in(name)
+    copy digits[digits.skip(0, "0")..]
+  })
+
+  numbers.sorted_by(number => (number.size, number[..]))
+}
+
 expect [1, 42, 999, 1000].map(of)
   == ["page-001.svg", "page-042.svg", "page-999.svg", "page-1000.svg"]
 
@@ -26,6 +37,11 @@ expect is_past("page-{"9".repeat(30)}.svg", 7)
 test "a page is past those before it, and no others" (number: u32, last: u32) {
   expect is_page(of(Int(number) + 1))
   expect is_past(of(number), last) == (number > last)
+}
+
+test "names give their numbers back, lowest first" (before_each: List<u16>) {
+  numbers = before_each.map(before => Int(before) + 1)
+  expect numbers_in(numbers.map(of)) == numbers.sorted().map(number => "{number}")
 }
 
 test "a name that no page is given isn't a page's" {

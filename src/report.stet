@@ -2,6 +2,7 @@
 import printf
 import ./captions
 import ./measure
+import ./page_names
 import ./pagination { Page }
 import ./performance { Performance }
 import ./song { Song, ticks_per_beat }
@@ -41,4 +42,9 @@ pub fn list_pages(night: Performance, pages: [Page]) -> Text {
   }
 
   text
+}
+
+// Tells of the old pages that had these names.
+pub fn list_removed(names: [Text]) -> Text {
+  "Old pages removed: {page_names.numbers_in(names).join(", ")}."
 }

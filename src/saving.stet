@@ -82,7 +82,7 @@ fn save_score_and_sound(plan: Plan) {
   if unsaved_score is some((path, svg)) { io.save_or_print(path, add => add(svg)) }
 }
 
-fn save_outputs(plan: Plan) {
+fn save_outputs(plan: Plan, edit removed: List<Text>) {
   (folder, booklet) = plan.pages else return save_score_and_sound(plan)
   is_new = not io.exists(folder)
   io.make_folders(folder)
@@ -96,5 +96,5 @@ fn save_outputs(plan: Plan) {
   }
 
   save_pages(folder, booklet)
-  remove_pages_past(folder, booklet.pages.size)
+  remove_pages_past(folder, booklet.pages.size, edit removed)
 }

@@ -68,5 +68,6 @@ yes '[~ C D EF G ] [# A - . B ] C C C C' | head -n 2100 > long.song
 "$PROGRAM" perform long.song --pages long > long.report
 test "$(grep -c '^Page ' long.report)" = "$(ls -A long | wc -l)"
 grep -q '>Page 1000 of ' long/page-1000.svg
-"$PROGRAM" perform harvest.song --pages long | cmp - report
+echo "Old pages removed: $(seq -s ', ' 5 "$(ls -A long | wc -l)")." | cat report - > cleared
+"$PROGRAM" perform harvest.song --pages long | cmp - cleared
 diff -r long again
