@@ -95,6 +95,7 @@ fn perform(
   score_path: Path?,
   sound_path: Path?,
   pages_path: Path?,
+  edit changes: Changes,
 ) {
   claim never uses files except [
     files.read,
@@ -176,18 +177,17 @@ fn perform(
 
   // This is asked before saving, which would give the name to a new file.
   is_printed = is_standard_output(score_path) or is_standard_output(sound_path)
-  var removed = List<Text>()
-  save_outputs(plan, edit removed)
+  save_outputs(plan, edit changes)
 
   var text = report.write(night)
   if plan.pages is some((_, booklet)) { text.add(report.list_pages(night, booklet.pages)) }
-  if not removed.is_empty() { text.add("{report.list_removed(removed)}\n") }
+  if not changes.removed.is_empty() { text.add("{report.list_removed(changes.removed)}\n") }
 
   // An output would be spoiled by a report on the end of it.
   if is_printed { io.print_error(text.trim_suffix("\n")) } else { io.write_stdout(text) }
 }
 
-fn run(command: Command) {
+fn run(command: Command, edit changes: Changes) {
   match command {
     :perform(file, options) => perform(
       file.path(),
@@ -195,6 +195,7 @@ fn run(command: Command) {
       options.score?.path(),
       options.sound?.path(),
       options.pages?.path(),
+      edit changes,
     )
     :example(options) => io.write_stdout(example.compose(options.seed))
     :signs => io.write_stdout(signs.legend())
@@ -208,13 +209,14 @@ fn complain(exit_code: u8, message: Str) -> u8 {
 
 fn main() -> u8 {
   command = cli.read<Command>("broccoli") catch e { return cli.report(e) }
-  run(command) catch e {
+  var changes = Changes {}
+  run(command, edit changes) catch e {
     return match e {
       Mistake(mistake) => complain(1, "line {mistake.line_number}: {mistake.message}")
       TooLong(_) => complain(1, "the song is too long for a WAV file, which holds under 7 hours")
       Misplaced(misplaced) => complain(2, misplaced.message)
-      NameClash(clash) => complain(2, clash.message)
-      io.Error(problem) => complain(2, "{problem}")
+      NameClash(clash) => complain(2, clash.message + changes.describe())
+      io.Error(problem) => complain(2, "{problem}{changes.describe()}")
     }
   }
 

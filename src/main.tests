@@ -678,3 +678,37 @@ test "a score and a sound among the pages aren't counted as removed" with scenar
     for name in ["strip.svg", "round.wav"] { expect read_file_bytes("class/{name}") is not none }
   })
 }
+
+test "a save that fails names the outputs that were already saved" with scenarios {
+  with_old_evening(() => {
+    main_host().run_function(() => file_details.chmod("out/page-002.svg", 0o444))
+    write_file("new.song", "tempo: 240\n{two_pages}")
+    ended = run_command(new_evening)
+    expect ended.exit_code == 2 and ended.stdout == ""
+    expect ended.stderr.ends_with(
+      `access is denied. Already saved: "h.wav", "h.svg", "out/page-001.svg".` + "\n"
+    )
+    expect changed_files() == ["h.wav", "h.svg", "out/page-001.svg"]
+  })
+}
+
+test "wherever the disk fails, a run tells of just the files that it changed" with scenarios {
+  changes_before = each(0..=most_operations)
+  with_old_evening(() => {
+    main_host().edit_disk(disk => { disk.failing_changes = [changes_before] })
+    ended = run_command(new_evening)
+    if ended.exit_code == 0 {
+      expect changed_files().size == 5 and ended.stdout.ends_with("Old pages removed: 2, 3.\n")
+      return
+    }
+
+    // The disk may have made the very change that it says has failed.
+    (failure, after) = ended.stderr.cut_text(". Already saved: ")
+    done = changed_files().filter(name => not failure.contains(name))
+    saved = done.filter(name => read_file_bytes(name) is not none)
+    gone = [2, 3].filter(number => done.has("out/page-00{number}.svg")).map(number => "{number}")
+    removals = if gone.is_empty() { "" } else { " Old pages removed: {gone.join(", ")}." }
+    expect ended.exit_code == 2 and ended.stdout == "" and changes_before < most_operations
+    expect after == if done.is_empty() { none } else { "\"{saved.join("\", \"")}\".{removals}\n" }
+  })
+}

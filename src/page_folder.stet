@@ -99,7 +99,7 @@ fn comes_with_folder(output: Path, folder: Path) -> Bool {
   names_in(folder).first_items(above.size) == above or is_same_place(path, "{folder}/{name}")
 }
 
-fn save_pages(folder: Path, booklet: Booklet) {
+fn save_pages(folder: Path, booklet: Booklet, edit saved: List<Path>) {
   claim never uses files except [files.read, io.make_folders, io.save]
   claim before io.save(path, _, _) { protect_from_page(path) returned _ }
 
@@ -110,6 +110,7 @@ fn save_pages(folder: Path, booklet: Booklet) {
     // The sound may have taken minutes since the folder was checked.
     protect_from_page(path)
     io.save(path, booklet.draw(number))
+    saved.push(path)
   }
 }
 

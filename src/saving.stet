@@ -10,6 +10,16 @@ type Plan {
   pages: (Path, Booklet)?,
 }
 
+// What a run has done so far: the files that it saved, and the names of the pages that it removed.
+type Changes { saved: List<Path> = [], removed: List<Text> = [] }
+
+// What's added to the message of a run that fails.
+fn Changes.describe(self) -> Text {
+  if @saved.is_empty() { return "" }
+  text = ". Already saved: {@saved.map(path => "\"{path.display()}\"").join(", ")}."
+  if @removed.is_empty() { text } else { "{text} {report.list_removed(@removed)}" }
+}
+
 // Abandons a save that has begun.
 data Rehearsed {}
 
@@ -67,7 +77,7 @@ fn check_outputs(plan: Plan) {
 }
 
 // The sound can take minutes, so no file is replaced until it's made.
-fn save_score_and_sound(plan: Plan) {
+fn save_score_and_sound(plan: Plan, edit saved: List<Path>) {
   // A pipe's reader may want all of the score before it takes any of the sound.
   var unsaved_score = plan.score.map(path => (path, score.draw(plan.night)))
   if unsaved_score is some((path, svg)) and is_pipe_or_device(path) {
@@ -76,17 +86,22 @@ fn save_score_and_sound(plan: Plan) {
   }
 
   if plan.sound is some(path) {
+    is_file = not is_pipe_or_device(path)
     io.save_or_print(path, add => Recording(plan.night).write(add))
+    if is_file { saved.push(path) }
   }
 
-  if unsaved_score is some((path, svg)) { io.save_or_print(path, add => add(svg)) }
+  if unsaved_score is some((path, svg)) {
+    io.save_or_print(path, add => add(svg))
+    saved.push(path)
+  }
 }
 
-fn save_outputs(plan: Plan, edit removed: List<Text>) {
-  (folder, booklet) = plan.pages else return save_score_and_sound(plan)
+fn save_outputs(plan: Plan, edit changes: Changes) {
+  (folder, booklet) = plan.pages else return save_score_and_sound(plan, edit changes.saved)
   is_new = not io.exists(folder)
   io.make_folders(folder)
-  save_score_and_sound(plan) catch e {
+  save_score_and_sound(plan, edit changes.saved) catch e {
     // It's the first failure that has to be told, even if the folder won't go.
     if is_new {
       _ = io.remove_folder_if_empty(folder) catch _ { false }
@@ -95,6 +110,6 @@ fn save_outputs(plan: Plan, edit removed: List<Text>) {
     fail e
   }
 
-  save_pages(folder, booklet)
-  remove_pages_past(folder, booklet.pages.size, edit removed)
+  save_pages(folder, booklet, edit changes.saved)
+  remove_pages_past(folder, booklet.pages.size, edit changes.removed)
 }
