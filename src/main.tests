@@ -562,6 +562,7 @@ fn whole_disk() -> (Map<Text, List<u8>>, List<Text>) {
 }
 
 const one_beat = "tempo: 240\n[? C ]\n"
+const one_beat_bytes = 44 + 4 * (22_052 + 66_150)  // The size of its sound.
 const old_sound = "RIFF of another evening"
 
 // Another evening's outputs, each with its contents.
@@ -607,7 +608,7 @@ test "a run saves every output, or is refused and changes nothing at all" with s
     if has_places and (score, sound) != ("both", "./both") and not is_too_long {
       expect ended.exit_code == 0 and read_file(score)?.ends_with("</svg>\n") == true
       expect read_file(score) != old_page
-      expect read_file_bytes(sound.trim_prefix("./"))?.size == 44 + 4 * (22_052 + 66_150)
+      expect read_file_bytes(sound.trim_prefix("./"))?.size == one_beat_bytes
       expect folder == "" or read_file("{folder}/page-001.svg")?.contains(">Page 1 of 1<") == true
     } else {
       expect ended.exit_code == if ended.stderr.contains("too long") { 1 } else { 2 }
@@ -617,10 +618,10 @@ test "a run saves every output, or is refused and changes nothing at all" with s
 }
 
 // Runs `new_evening`, and calls `meanwhile` just before this one of its file operations, with its
-// process. Returns how it ended and whether all of its sound had been written by then, or none if
+// process. Returns how it ended and how much of its sound had been written by then, or none if
 // it made fewer operations.
-fn interrupt(operation: Int, meanwhile: concurrent fn(Int)) -> (CommandResult, Bool)? {
-  (ended, was_made) = sim.pause_at_file_operation(
+fn interrupt(operation: Int, meanwhile: concurrent fn(Int)) -> (CommandResult, Int)? {
+  (ended, written) = sim.pause_at_file_operation(
     operation,
     1m,
     () => {
@@ -629,13 +630,13 @@ fn interrupt(operation: Int, meanwhile: concurrent fn(Int)) -> (CommandResult, B
       CommandResult { exit_code, stdout: run.stdout(), stderr: run.stderr() }
     },
     process => {
-      is_made = whole_disk().0.any((_, bytes) => bytes.size == 44 + 4 * (22_052 + 66_150))
+      sounds = whole_disk().0.values().filter(bytes => bytes.starts_with("RIFF"))
       meanwhile(process)
-      is_made
+      sounds.map(bytes => Int(bytes.size)).max() else 0
     },
   )
 
-  (ended, try was_made)
+  (ended, try written)
 }
 
 // More than `new_evening` ever makes.
@@ -644,9 +645,9 @@ const most_operations = 200
 test "a run that's stopped at any point before its sound is whole changes nothing" with scenarios {
   operation = each(1..=most_operations)
   with_old_evening(() => {
-    (_, was_made) = interrupt(operation, process => sim.kill(process)) else return
+    (_, written) = interrupt(operation, process => sim.kill(process)) else return
     expect operation < most_operations
-    expect was_made or changed_files().is_empty()
+    expect written == one_beat_bytes or changed_files().is_empty()
   })
 }
 
@@ -710,5 +711,24 @@ test "wherever the disk fails, a run tells of just the files that it changed" wi
     removals = if gone.is_empty() { "" } else { " Old pages removed: {gone.join(", ")}." }
     expect ended.exit_code == 2 and ended.stdout == "" and changes_before < most_operations
     expect after == if done.is_empty() { none } else { "\"{saved.join("\", \"")}\".{removals}\n" }
+  })
+}
+
+test "a song that appears before the sound is made is refused as if it had always been there"
+    with scenarios {
+  set_time_limit(120s)
+  (name, song) = (each("h.svg", "h.wav", "out/page-001.svg"), each(one_beat, draft))
+  operation = each(1..=most_operations)
+  with_old_evening(() => {
+    var expected = whole_disk()
+    expected.0[name] = copy song.bytes
+    (ended, written) = interrupt(operation, _ => write_file(name, song)) else return
+
+    // The last 64 KB of a sound that has been made may still be in a buffer.
+    if written > one_beat_bytes - 65_536 { return }
+    expect ended.exit_code == 2 and whole_disk() == expected
+
+    // If the performed song appears in the middle of the first look, it may be taken for another.
+    if song == draft or written > old_sound.size { expect ended == run_command(new_evening) }
   })
 }
