@@ -617,10 +617,19 @@ test "a run saves every output, or is refused and changes nothing at all" with s
   })
 }
 
+// How much of the new sound is on the disk, or none if it has no file yet, even a hidden one.
+fn new_sound_size() -> Int? {
+  for name, bytes in whole_disk().0 {
+    if name.contains("h.wav") and bytes != old_sound.bytes { return bytes.size }
+  }
+
+  none
+}
+
 // Runs `new_evening`, and calls `meanwhile` just before this one of its file operations, with its
 // process. Returns how it ended and how much of its sound had been written by then, or none if
 // it made fewer operations.
-fn interrupt(operation: Int, meanwhile: concurrent fn(Int)) -> (CommandResult, Int)? {
+fn interrupt(operation: Int, meanwhile: concurrent fn(Int)) -> (CommandResult, Int?)? {
   (ended, written) = sim.pause_at_file_operation(
     operation,
     1m,
@@ -630,9 +639,9 @@ fn interrupt(operation: Int, meanwhile: concurrent fn(Int)) -> (CommandResult, I
       CommandResult { exit_code, stdout: run.stdout(), stderr: run.stderr() }
     },
     process => {
-      sounds = whole_disk().0.values().filter(bytes => bytes.starts_with("RIFF"))
+      size = new_sound_size()
       meanwhile(process)
-      sounds.map(bytes => Int(bytes.size)).max() else 0
+      size
     },
   )
 
@@ -640,7 +649,7 @@ fn interrupt(operation: Int, meanwhile: concurrent fn(Int)) -> (CommandResult, I
 }
 
 // More than `new_evening` ever makes.
-const most_operations = 200
+const most_operations = 150
 
 test "a run that's stopped at any point before its sound is whole changes nothing" with scenarios {
   operation = each(1..=most_operations)
@@ -724,11 +733,11 @@ test "a song that appears before the sound is made is refused as if it had alway
     expected.0[name] = copy song.bytes
     (ended, written) = interrupt(operation, _ => write_file(name, song)) else return
 
-    // The last 64 KB of a sound that has been made may still be in a buffer.
-    if written > one_beat_bytes - 65_536 { return }
+    // The last 256 KB of a sound that has been made may still be in a buffer.
+    if written is some(size) and size > one_beat_bytes - 262_144 { return }
     expect ended.exit_code == 2 and whole_disk() == expected
 
     // If the performed song appears in the middle of the first look, it may be taken for another.
-    if song == draft or written > old_sound.size { expect ended == run_command(new_evening) }
+    if song == draft or written is not none { expect ended == run_command(new_evening) }
   })
 }

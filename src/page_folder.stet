@@ -107,7 +107,7 @@ fn save_pages(folder: Path, booklet: Booklet, edit saved: List<Path>) {
   for number in 1..booklet.pages.size + 1 {
     path = page_path(folder, number)
 
-    // The sound may have taken minutes since the folder was checked.
+    // A long song's pages take seconds to save.
     protect_from_page(path)
     io.save(path, booklet.draw(number))
     saved.push(path)

@@ -23,8 +23,18 @@ fn Changes.describe(self) -> Text {
 // Abandons a save that has begun.
 data Rehearsed {}
 
+const not_a_sound = "--sound would overwrite a file that isn't a sound"
+
 fn is_pipe_or_device(path: Path) -> Bool {
   io.stat(path) is some(existing) and existing.kind is not :file | :folder
+}
+
+// The file that saving to `path` would write, or none if it's a pipe or a device.
+fn file_behind(path: Path) -> Path? {
+  if is_pipe_or_device(path) { return none }
+
+  // A link to a standard stream can't be resolved.
+  file_details.resolve_link(path) catch io.Error { reason: :denied, .. } { path }
 }
 
 // Fails as saving the output would, by beginning a save and abandoning it. A pipe isn't tried,
@@ -51,7 +61,16 @@ fn is_same_output(one: Path, other: Path) -> Bool {
 // Fails if the sound has the score's name, or is too long.
 fn check_sound(plan: Plan) {
   path = plan.sound else return
-  if plan.score is some(other) and is_same_output(path, other) {
+
+  // A name that can't be followed is left for its rehearsal, which says why.
+  is_clash = (plan.score is some(other) and is_same_output(path, other)) catch io.Error {
+    reason: :denied | :invalid,
+    ..,
+  } {
+    false
+  }
+
+  if is_clash {
     fail NameClash { message: "--sound would overwrite the score" }
   }
 
@@ -63,7 +82,7 @@ fn check_outputs(plan: Plan) {
   protect_song(plan.score, plan.source, "--score")
   protect_song(plan.sound, plan.source, "--sound")
   protect_other_files(plan.score, "<svg", "--score would overwrite a file that isn't a score")
-  protect_other_files(plan.sound, "RIFF", "--sound would overwrite a file that isn't a sound")
+  protect_other_files(plan.sound, "RIFF", not_a_sound)
   if plan.pages is some((folder, booklet)) {
     others = [plan.score, plan.sound].filter_map(output => output)
     check_folder(folder, booklet.pages.size, plan.source, others) catch e {
@@ -76,6 +95,19 @@ fn check_outputs(plan: Plan) {
   check_sound(plan)
 }
 
+// Refuses whatever has come in an output's way since the run began. `sound_file` is where the
+// sound's name led when its save began, which it will replace even if a link has been changed
+// since.
+fn look_again(plan: Plan, sound_file: Path?) {
+  check_outputs(plan)
+  protect_other_files(sound_file, "RIFF", not_a_sound)
+
+  // The sound's save has begun, and a descriptor such as /dev/fd/3 can't be saved to twice. So it's
+  // only rehearsed again over what might refuse it.
+  existing = file_details.metadata(plan.sound else return, follow: true) else return
+  if existing.kind is :folder or existing.mode & 0o200 == 0 { rehearse_save(plan, plan.sound) }
+}
+
 // The sound can take minutes, so no file is replaced until it's made.
 fn save_score_and_sound(plan: Plan, edit saved: List<Path>) {
   // A pipe's reader may want all of the score before it takes any of the sound.
@@ -86,9 +118,15 @@ fn save_score_and_sound(plan: Plan, edit saved: List<Path>) {
   }
 
   if plan.sound is some(path) {
-    is_file = not is_pipe_or_device(path)
-    io.save_or_print(path, add => Recording(plan.night).write(add))
-    if is_file { saved.push(path) }
+    file = file_behind(path)
+    io.save_or_print(path, add => {
+      Recording(plan.night).write(add)
+      look_again(plan, file)  // The sound only takes its name once this has passed.
+    })
+
+    if file is not none { saved.push(path) }
+  } else {
+    check_outputs(plan)
   }
 
   if unsaved_score is some((path, svg)) {

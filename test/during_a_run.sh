@@ -30,6 +30,21 @@ echo "broccoli: --sound would overwrite a file that isn't a sound" | cmp - err
 cmp harvest.song new.wav
 test "$(ls -A | tr '\n' ' ')" = "err harvest.song long.song new.wav out "
 
+# So is one where the sound's link used to lead.
+ln -s target.wav link.wav
+start --sound link.wav
+rm link.wav
+cp harvest.song target.wav
+finish 2
+cmp harvest.song target.wav
+
+# So is a folder.
+start --score new.svg --sound folder.wav
+mkdir folder.wav
+finish 2
+echo "broccoli: \"folder.wav\": it's a folder" | cmp - err
+test ! -e new.svg
+
 # A run that's stopped leaves the old evening.
 "$PROGRAM" perform harvest.song --score h.svg --sound h.wav --pages class > out
 cksum h.svg h.wav class/* > before
