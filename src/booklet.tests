@@ -64,6 +64,12 @@ test "a page is a white sheet of A4, on which a beat's 88 units are 10 mm" {
   expect sheet.get("viewBox") == "-56 -33 {F64(297 * 88) / 10.0} {210 * 88 / 10}"
 }
 
+test "each page asks for A4 landscape with no margins, and the strip doesn't" {
+  night = staged("C ".repeat(51))
+  expect Booklet(night).draw(each(1..=3)).contains(`@page { size: A4 landscape; margin: 0 }`)
+  expect not score.draw(night).contains("@page")
+}
+
 test "each page has the title and its number" {
   pages = drawn("title: Peas & <b>\ntempo: 80\n" + "C ".repeat(51))
   expect pages.flat_map(page => texts(page, "page_number"))
