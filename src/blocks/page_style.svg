@@ -1,4 +1,5 @@
 <style>
+  @page { size: A4 landscape; margin: 0 }
   .paper { fill: #ffffff }
   .ruler_label, .sign { fill: #ffffff }
   .tie { fill: currentColor; stroke: currentColor }
