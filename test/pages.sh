@@ -58,6 +58,25 @@ done
 refused "--pages would overwrite another output" --pages out --sound /dev/stdout > out/page-009.svg
 refused "--pages would overwrite another output" --pages new --score new
 
+# Expects a refusal of the name that's given first, from the arguments that follow it.
+leads_out() {
+  message="\"$1\" leads out of the pages' folder by a link, so name the file itself"
+  shift
+  before=$(ls -lAR "$top/linked" "$top/elsewhere")
+  code=0
+  "$PROGRAM" perform "$@" > "$top/err" 2>&1 || code=$?
+  test "$code" = 2
+  test "$(tail -n 1 "$top/err")" = "broccoli: $message"
+  test "$(ls -lAR "$top/linked" "$top/elsewhere")" = "$before"
+}
+
+# A song can't be linked out of the pages' folder.
+top=$PWD
+mkdir linked elsewhere
+cp harvest.song elsewhere/song
+ln -s ../elsewhere/song linked/s.song
+(cd linked; leads_out s.song s.song --pages .)
+
 # A refused sound makes no folder.
 refused "--sound would overwrite the score" --pages new --score both --sound both
 refused "--sound would overwrite the score" --pages new --score new/both --sound new/both
