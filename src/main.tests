@@ -741,3 +741,11 @@ test "a song that appears before the sound is made is refused as if it had alway
     if song == draft or written is not none { expect ended == run_command(new_evening) }
   })
 }
+
+test "a file that's denied for another reason isn't said to be a link" with scenarios {
+  name = each("new.song", "h.svg", "h.wav")
+  with_old_evening(() => {
+    main_host().edit_disk(disk => { disk.denied = [name] })
+    expect run_command(new_evening) == refusal("\"{name}\": access is denied")
+  })
+}

@@ -77,6 +77,27 @@ cp harvest.song elsewhere/song
 ln -s ../elsewhere/song linked/s.song
 (cd linked; leads_out s.song s.song --pages .)
 
+# Nor can any file that's named, however it or the folder is reached.
+mkdir linked/below
+ln -s ../../elsewhere/song linked/below/direct
+ln -s ../../elsewhere/missing linked/below/dangling
+ln -s ../../elsewhere linked/below/folder
+ln -s direct linked/below/chain
+ln -s linked/below/direct detour
+for name in direct dangling folder/song chain "$top/linked/below/direct" ../../detour; do
+  for folder in . .. "$top/linked/"; do (
+    cd linked/below
+    leads_out "$name" "$name" --pages "$folder" --score new.svg
+    leads_out "$name" "$top/harvest.song" --pages "$folder" --score "$name" --sound new.wav
+    leads_out "$name" "$top/harvest.song" --pages "$folder" --score new.svg --sound "$name"
+  ) done
+done
+
+# A link that stays inside the folder will do, and so will one that's outside it.
+ln -s song elsewhere/alias
+"$PROGRAM" perform elsewhere/alias --pages elsewhere | cmp - report
+"$PROGRAM" perform linked/s.song --pages linked/class | cmp - report
+
 # A refused sound makes no folder.
 refused "--sound would overwrite the score" --pages new --score both --sound both
 refused "--sound would overwrite the score" --pages new --score new/both --sound new/both
