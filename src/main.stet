@@ -202,6 +202,19 @@ fn run(command: Command, edit changes: Changes) {
   }
 }
 
+fn is_about_link_out(problem: io.Error, command: Command) -> Bool {
+  :perform(file, options) = command else return false
+  folder = options.pages else return false
+  paths = [file.file(), options.score, options.sound].filter_map(named => named?.path())
+  path = paths.first_where(each => each.display() == problem.path) else return false
+  problem.reason is :denied and (leads_out(path, folder.path()) catch _ { false })
+}
+
+fn explain(problem: io.Error, command: Command) -> Text {
+  if not is_about_link_out(problem, command) { return "{problem}" }
+  "\"{problem.path}\" leads out of the pages' folder by a link, so name the file itself"
+}
+
 fn complain(exit_code: u8, message: Str) -> u8 {
   io.print_error("broccoli: {printf.replace_control_chars(message)}")
   exit_code
@@ -216,7 +229,7 @@ fn main() -> u8 {
       TooLong(_) => complain(1, "the song is too long for a WAV file, which holds under 7 hours")
       Misplaced(misplaced) => complain(2, misplaced.message)
       NameClash(clash) => complain(2, clash.message + changes.describe())
-      io.Error(problem) => complain(2, "{problem}{changes.describe()}")
+      io.Error(problem) => complain(2, explain(problem, command) + changes.describe())
     }
   }
 

@@ -99,6 +99,29 @@ fn comes_with_folder(output: Path, folder: Path) -> Bool {
   names_in(folder).first_items(above.size) == above or is_same_place(path, "{folder}/{name}")
 }
 
+fn is_denied(path: Path) -> Bool {
+  _ = io.stat(path) catch e { return e.reason is :denied }
+  false
+}
+
+// The program's limits let no link lead out of the pages' folder, but only say that it's denied. So
+// this looks for a link that can't be followed: the path itself, or one of its names in the folder.
+fn leads_out(path: Path, folder: Path) -> Bool {
+  if not is_denied(path) or not io.exists(folder) { return false }
+  found = io.stat_no_follow(path) catch io.Error { reason: :denied, .. } {
+    names = names_in(path)
+    return io.walk(folder, _ => true, (_, _) => {}).any(entry => {
+      link = folder.inside(entry.name) else return false
+      entry.stat.kind is :link
+        and names_in(link).last() is some(name)
+        and names.has(name)
+        and is_denied(link)
+    })
+  }
+
+  found?.kind is :link
+}
+
 fn save_pages(folder: Path, booklet: Booklet, edit saved: List<Path>) {
   claim never uses files except [files.read, io.make_folders, io.save]
   claim before io.save(path, _, _) { protect_from_page(path) returned _ }
