@@ -1,6 +1,8 @@
 // Saves the pages in their folder, which may hold other things too.
 part of main
 
+fn path_in(folder: Path, name: Str) -> Path { "{folder}/{name}" }
+
 fn page_path(folder: Path, number: Int) -> Path { "{folder}/{page_names.of(number)}" }
 
 // The file's first bytes have been read, and were `<svg`.
@@ -148,9 +150,18 @@ fn remove_pages_past(folder: Path, last: Int, edit removed: List<Text>) {
   claim never uses files except [files.read, io.remove]
   claim before io.remove(path, _) { was_seen_as_score(path) }
 
+  // Even if it fails, it adds the name of every file that it removed, and no other.
+  claim every io.remove(path, _) returned _ {
+    any name in removed { path == path_in(folder, name) }
+  }
+
+  claim every name in removed {
+    (old removed).has(name) or any io.remove(path, _) returned _ { path == path_in(folder, name) }
+  }
+
   for name in io.list_names(folder) {
     if not page_names.is_past(name, last) { continue }
-    path: Path = "{folder}/{name}"
+    path = path_in(folder, name)
     if is_old_page(path) {
       io.remove(path)
       removed.push(name)

@@ -108,20 +108,32 @@ fn look_again(plan: Plan, sound_file: Path?) {
   if existing.kind is :folder or existing.mode & 0o200 == 0 { rehearse_save(plan, plan.sound) }
 }
 
+fn save_score(path: Path, svg: Str) { io.save_or_print(path, add => add(svg)) }
+
+// Any sound has been wholly made, and every output has passed its checks since.
+spec fn has_had_last_look(sound_path: Path?) -> Bool {
+  (sound_path is none or Recording.write returned _)
+    and check_outputs returned _
+    and after Recording.write returned _ { check_outputs returned _ }
+}
+
 // The sound can take minutes, so no file is replaced until it's made.
 fn save_score_and_sound(plan: Plan, edit saved: List<Path>) {
   // A pipe's reader may want all of the score before it takes any of the sound.
   var unsaved_score = plan.score.map(path => (path, score.draw(plan.night)))
   if unsaved_score is some((path, svg)) and is_pipe_or_device(path) {
-    io.save_or_print(path, add => add(svg))
+    save_score(path, svg)
     unsaved_score = none
   }
 
   if plan.sound is some(path) {
     file = file_behind(path)
     io.save_or_print(path, add => {
+      // The sound only takes its name if this block succeeds.
+      claim if succeeds { has_had_last_look(plan.sound) }
+
       Recording(plan.night).write(add)
-      look_again(plan, file)  // The sound only takes its name once this has passed.
+      look_again(plan, file)
     })
 
     if file is not none { saved.push(path) }
@@ -130,12 +142,18 @@ fn save_score_and_sound(plan: Plan, edit saved: List<Path>) {
   }
 
   if unsaved_score is some((path, svg)) {
-    io.save_or_print(path, add => add(svg))
+    save_score(path, svg)
     saved.push(path)
   }
 }
 
 fn save_outputs(plan: Plan, edit changes: Changes) {
+  claim before save_score(path, _) {
+    is_pipe_or_device(path) returned true or has_had_last_look(plan.sound)
+  }
+
+  claim before save_pages(_, _) { has_had_last_look(plan.sound) }
+
   (folder, booklet) = plan.pages else return save_score_and_sound(plan, edit changes.saved)
   is_new = not io.exists(folder)
   io.make_folders(folder)
