@@ -52,25 +52,20 @@ fn rehearse_save(plan: Plan, output: Path?) {
 }
 
 fn is_same_output(one: Path, other: Path) -> Bool {
-  match (destination(one), destination(other)) {
-    (some(first), some(second)) => is_same_place(first, second)
-    else => io.is_same_file(one, other)
+  {
+    match (destination(one), destination(other)) {
+      (some(first), some(second)) => is_same_place(first, second)
+      else => io.is_same_file(one, other)
+    }
+  } catch io.Error { reason: :denied | :invalid, .. } {
+    false  // A name that can't be followed is left for its rehearsal, which says why.
   }
 }
 
 // Fails if the sound has the score's name, or is too long.
 fn check_sound(plan: Plan) {
   path = plan.sound else return
-
-  // A name that can't be followed is left for its rehearsal, which says why.
-  is_clash = (plan.score is some(other) and is_same_output(path, other)) catch io.Error {
-    reason: :denied | :invalid,
-    ..,
-  } {
-    false
-  }
-
-  if is_clash {
+  if plan.score is some(other) and is_same_output(path, other) {
     fail NameClash { message: "--sound would overwrite the score" }
   }
 
@@ -96,8 +91,7 @@ fn check_outputs(plan: Plan) {
 }
 
 // Refuses whatever has come in an output's way since the run began. `sound_file` is where the
-// sound's name led when its save began, which it will replace even if a link has been changed
-// since.
+// sound's name led when its save began, and is replaced even if a link has changed since.
 fn look_again(plan: Plan, sound_file: Path?) {
   check_outputs(plan)
   protect_other_files(sound_file, "RIFF", not_a_sound)
