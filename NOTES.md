@@ -73,9 +73,14 @@ None.
   score, and nor is a folder or a pipe.
 - Only a name that a page could be given is a page's, so page-000.svg, page-7.svg and page-0007.svg
   aren't. An old page that can't be read isn't removed, and nor is a link.
-- No link may lead out of the pages' folder, even if it's the song or another output.
-- The score is saved first, then the sound and then the pages, and what's saved stays if a later one
-  can't be. But if the sound is refused and either of the two is in the pages' folder, nothing is
-  saved.
+- No link may lead out of the pages' folder, even if it's the song or another output. If that folder
+  exists, a link into a folder that I may not enter gets the same message, since both are just denied.
+- An output may be in the pages' new folder, or in a folder above it that's made with it, if its path
+  spells that folder as `--pages` does.
+- If a run fails before it saves a page, the pages' new folder is removed again if it's empty. Any
+  folders that were made above it stay.
+- A run that fails after saving a file, even at printing its report, adds
+  `. Already saved: "h.wav", "h.svg".` to its message, and then `Old pages removed: 2.` if any were.
+  It names each page's file, and no pipe or device.
 - A song that's too long for a WAV file, at about six and three quarter hours, can still have a
   score and a report.

@@ -22,8 +22,22 @@ exits with 1, and trouble with a file or an option exits with 2. An output may b
 To keep your songs, `--score` replaces an existing file only if it's empty or begins with `<svg`,
 and `--sound` only if it's empty or begins with `RIFF`. That goes for a file under any name,
 including one that standard output is appended to. For any other file, the program exits with 2,
-saves no output and prints no report. It looks before it saves, so a file that another program
-changes meanwhile isn't protected. Nor is one that the shell empties for `>`.
+saves no output and prints no report. It looks at every output's file at the start, the pages' too,
+and again once the sound is made, before any is replaced. A file that's changed after that last look
+isn't protected. Nor is one that the shell empties for `>`.
+
+## One evening at a time
+
+A run that's refused, or stopped while its sound is being made, leaves your score, sound, pages and
+songs as they were. These are refused at the start: an output whose folder is missing and won't be
+made for the pages, an output that is a folder, a sound with the score's name, and a sound that's too
+long. No file is replaced or removed until the sound has been wholly made. There are limits:
+- The files are then saved one at a time: the sound, the score and the pages. If a save fails, as on
+  a full disk, the message names those that were already saved. Ctrl-C at that stage can leave some
+  new and some old, without a message.
+- After Ctrl-C, the pages' new folder and hidden unfinished files may stay.
+- What has gone to a pipe or a device can't be taken back. It gets the score before the sound is
+  made, and the sound as it's made.
 
 ## An early curtain
 
@@ -40,8 +54,11 @@ with 2, prints no report, and saves and removes nothing.
 ## Pages for the class
 
 `--pages FOLDER` saves the score as A4 landscape pages, page-001.svg and so on, and the report lists
-them. Print them at full size, and a beat is 10 mm. Each cue's spotlight and figure are together on
-one page, with its caption, and a ruler that's cut off names that page.
+them. Each cue's spotlight and figure are together on one page, with its caption, and a ruler that's
+cut off names that page.
+
+Each page asks for A4 landscape paper with no margins, on which a beat is 10 mm. If your viewer
+ignores that, choose A4, landscape, no margins and a scale of 100%, and not "fit to page".
 
 A page holds 25 beats at most. He is *on his way* at a break if some cue's spotlight is before it
 and that cue's figure isn't. A page ends with the performance if that fits, or else at the last bar
@@ -53,7 +70,11 @@ across a break is tied.
 A missing folder is made. A page replaces only an empty file or one that begins with `<svg`, and
 never follows a link. No other output may have a page's name in that folder. Otherwise the program
 exits with 2, and saves and removes nothing. Once the pages are saved, old ones that are numbered
-past the last are removed, if they begin with `<svg`.
+past the last are removed, if they begin with `<svg`, even if they're drawings of your own. The report
+then ends with their numbers, as in `Old pages removed: 2, 3, 4.`
+
+A song, a score or a sound that leads out of the pages' folder by a link is refused with 2, so name
+the file itself. Ignore the advice about package.stet that's printed above that message.
 
 ## The notation
 
@@ -136,19 +157,24 @@ that the report, the score, the sound and the pages truly show what was worked o
 **Proved about your files:**
 - Neither the score nor the sound is saved until both their files have been looked at. An ordinary
   file with anything in it has to begin with `<svg` for the score, or `RIFF` for the sound.
+- No page is saved until any sound has been wholly made, and the outputs have passed their checks
+  again. Nor is the score, unless it was found to be a pipe or a device, and the sound's own save
+  can't finish before then. That this second look refuses a song that has just appeared is only tested.
 - A page is only saved where there was seen to be nothing, an empty file or one that begins with
   `<svg`.
 - A file is only removed once saving has ended without a failure, and it has been seen to begin with
   `<svg`. That it's a page past the last is only tested.
+- The list of removed pages gains every file that's removed, and no other. Turning that list into the
+  report's line is only tested.
 
 Any SVG that begins with `<svg` passes these checks, and so does any WAV for the sound, even if this
 program didn't make it. It's only tested that every output is saved when it's allowed, that a refused
 output stops the others as described above, and that a link or a stream leads to the file that was
 looked at.
 
-**Checked by the compiler:** only src/main.stet, with its part src/page_folder.stet, can reach a
-file, the clock or anything else outside the program. It changes files only by saving them, making
-the pages' folder and removing old pages.
+**Checked by the compiler:** only src/main.stet, with its parts src/saving.stet and
+src/page_folder.stet, can reach a file, the clock or anything else outside the program. It changes
+files only by saving them, making folders, removing an empty folder and removing old pages.
 
 **How the rest is tested:**
 - Reading the notation, and choosing the entrances from the text onward, are compared with plain
@@ -163,6 +189,10 @@ the pages' folder and removing old pages.
 - Generated pages are read back too: both parts as they'd be sung from page to page, each cue's
   number, distance, rulers and caption, and the size and room of all the text, even with a cue on
   every beat. That relies on the viewer setting each text to the width that the page gives it.
+- Two pages are printed to PDF by Chromium, if it's installed, and the sheet and a beat are measured.
+- A run is killed before each of its file operations in turn, and a song is put under each output's
+  name at each one until the sound is nearly made. The disk fails at each change in turn, and the
+  message is compared with what changed. After a refusal, the whole disk is compared with what it was.
 - Every frame of one short song is compared with a plain mix. A script times both the chorus and him
   at each cue of four saved sounds, and compares that with the saved scores, to within about 2 ms.
 - The piano's chords, the voices, the captions, the report, that two runs give the same files, and

@@ -1,5 +1,7 @@
 # Reviews
 
+The owner has since settled every point below. README.md and NOTES.md say what holds today.
+
 ## 2027-01-06, at 22001fb, after `--curtain`
 
 **No bug was found.**
