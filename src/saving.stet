@@ -74,6 +74,8 @@ fn check_sound(plan: Plan) {
 
 // Fails if an output is refused, and changes nothing.
 fn check_outputs(plan: Plan) {
+  claim never uses files except [files.read, rehearse_save]
+
   protect_song(plan.score, plan.source, "--score")
   protect_song(plan.sound, plan.source, "--sound")
   protect_other_files(plan.score, "<svg", "--score would overwrite a file that isn't a score")
