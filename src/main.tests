@@ -70,6 +70,11 @@ test "a mistake in the song exits with 1, and a missing file with 2" with scenar
       == CommandResult { exit_code: 1, stderr: "broccoli: line 2: this ] has no cue to end\n" }
     expect run_command("perform -", input: ['C', '\n', 0xff])
       == CommandResult { exit_code: 1, stderr: "broccoli: line 2: this line isn't UTF-8\n" }
+    expect run_command("perform -", input: "[? C D E ]\nwords: Broc - co\n") == CommandResult {
+      exit_code: 1,
+      stderr: "broccoli: line 2: the words have 2 syllables, for 3 notes\n",
+    }
+
     expect run_command("perform x")
       == CommandResult { exit_code: 2, stderr: "broccoli: \"x\": no such file or folder\n" }
   })
@@ -747,5 +752,90 @@ test "a file that's denied for another reason isn't said to be a link" with scen
   with_old_evening(() => {
     main_host().edit_disk(disk => { disk.denied = [name] })
     expect run_command(new_evening) == refusal("\"{name}\": access is denied")
+  })
+}
+
+test "the report tells of a song with no cue, and of a line that's all after the curtain"
+    with scenarios {
+  no_cue = """
+    A Song for Vegetables
+    The chorus sings for 3 beats (3.00 s).
+
+    The Broccoli was not called for. He is still ready.
+    Notes due: 0. Notes sung: 0.
+
+    Page 1: beats 1 to 3. Cues: none.
+
+    """
+  cut_short = """
+    A Song for Vegetables
+    The chorus sings for 2 beats (1.00 s).
+
+    Cue 1, bar 1, beat 1: facing the wrong way, 2 beats (1.00 s) late.
+      The Broccoli is in position, apart from the direction.
+
+    The curtain has fallen. The Broccoli begins.
+    Notes due: 7. Notes sung: 7.
+
+    """
+  with_tool(() => {
+    expect run_command("perform - --pages out", input: "tempo: 60\nC D E\n")
+      == CommandResult { stdout: no_cue }
+    expect run_command("perform - --curtain 1", input: "tempo: 120\n[? C D | E F | G A | B - ]\n")
+      == CommandResult { stdout: cut_short }
+  })
+}
+
+test "the score may be in a folder that's made above the pages" with scenarios {
+  expected = """
+    A Song for Vegetables
+    The chorus sings for 1 beat (0.50 s).
+
+    Cue 1, bar 1, beat 1: tying his shoelace, 10 beats (5.00 s) late.
+      The rabbit goes round the tree. The rabbit goes round again.
+
+    The curtain has fallen. The Broccoli begins.
+    Notes due: 1. Notes sung: 1.
+
+    Page 1: beats 1 to 11. Cues: 1.
+
+    """
+  with_tool(() => {
+    expect run_command(
+      "perform - --pages term/class --score term/s.svg",
+      input: "tempo: 120\n[& C ]\n",
+    ) == CommandResult { stdout: expected }
+    expect whole_disk().0.keys().sorted() == ["song", "term/class/page-001.svg", "term/s.svg"]
+    expect read_file("term/s.svg")?.contains("for the punctual") == true
+  })
+}
+
+test "a run with several faults is refused for the one that comes first" with scenarios {
+  too_long = CommandResult {
+    exit_code: 1,
+    stderr: "broccoli: the song is too long for a WAV file, which holds under 7 hours\n",
+  }
+
+  no_folder = refusal("\"nope/a\": no such file or folder")
+  bad_page = refusal("--pages would overwrite a file that isn't a score")
+  (arguments, expected) = each(
+    ("song --score both --sound both --pages out", refusal("--sound would overwrite the score")),
+    ("long --score both --sound both", refusal("--sound would overwrite the score")),
+    ("long --sound nope/b", too_long),
+    ("song --score nope/a --sound nope/b", no_folder),
+    ("song --score new.svg --sound out", refusal("\"out\": it's a folder")),
+    ("song --sound nope/b --pages out", bad_page),
+    // The sound's length comes before the pages, they come before the score's folder, and that
+    // comes before the sound's length. With all three, it's the sound's length.
+    ("long --sound b --pages out", too_long),
+    ("song --score nope/a --pages out", bad_page),
+    ("long --score nope/a --sound b", no_folder),
+    ("long --score nope/a --sound b --pages out", too_long),
+  )
+  with_tool(() => {
+    write_file("long", "tempo: 30\nC" + " -".repeat(13_000))
+    write_file("out/page-001.svg", draft)
+    before = whole_disk()
+    expect run_command("perform {arguments}") == expected and whole_disk() == before
   })
 }
