@@ -1,5 +1,5 @@
-// The command line. This is the only module that reads or writes anything.
-part page_folder, saving
+// The command line. With its parts, this is the only module that reads or writes anything.
+part file_rules, link_out, places, saving
 
 import cli
 import file_details
@@ -46,48 +46,8 @@ Options is cli.Cli {
 
 Example is cli.Cli { seed as "--seed N" }
 
-// An output was given a name that's needed for something else.
-data NameClash { message: Text }
-
 // Only `perform` changes any file, and only by saving its outputs and removing old pages.
 claim never uses files except [files.read, perform]
-
-// Goes by what the file holds, which also protects a song that came in through standard input.
-fn protect_song(output: Path?, source: [u8], option: Str) {
-  claim never uses files except [files.read]
-
-  // It only passes a path that has no file, or one of another size, or one with other contents.
-  claim if succeeds and output is some(path) {
-    any io.stat(seen) returned found {
-      seen == path
-        and if found is some(existing) and existing.kind is :file and existing.size == source.size {
-          any io.read(opened, _) returned contents { opened == path and contents != source }
-        } else {
-          true
-        }
-    }
-  }
-
-  path = output else return
-  existing = io.stat(path) else return
-  if existing.kind is :file and existing.size == source.size and io.read(path) == source {
-    fail NameClash { message: "{option} would overwrite the song" }
-  }
-}
-
-// An output only replaces a file that's empty, or that begins with its format's `signature`. No
-// song begins with either, and this protects a draft too, which reading it as a song would not.
-fn protect_other_files(output: Path?, signature: Str, take message: Text) {
-  path = output else return
-  existing = io.stat(path) else return
-  if existing.kind is not :file or existing.size == 0 { return }
-  head = io.open(path).read_exact(0, signature.size)
-  if head != signature.bytes { fail NameClash { message } }
-}
-
-fn is_standard_output(output: Path?) -> Bool {
-  output is some(path) and io.is_same_file(path, "/dev/stdout")
-}
 
 fn perform(
   song_path: Path?,
@@ -200,19 +160,6 @@ fn run(command: Command, edit changes: Changes) {
     :example(options) => io.write_stdout(example.compose(options.seed))
     :signs => io.write_stdout(signs.legend())
   }
-}
-
-fn is_about_link_out(problem: io.Error, command: Command) -> Bool {
-  :perform(file, options) = command else return false
-  folder = options.pages else return false
-  paths = [file.file(), options.score, options.sound].filter_map(named => named?.path())
-  path = paths.first_where(each => each.display() == problem.path) else return false
-  problem.reason is :denied and (leads_out(path, folder.path()) catch _ { false })
-}
-
-fn explain(problem: io.Error, command: Command) -> Text {
-  if not is_about_link_out(problem, command) { return "{problem}" }
-  "\"{problem.path}\" leads out of the pages' folder by a link, so name the file itself"
 }
 
 fn complain(exit_code: u8, message: Str) -> u8 {
