@@ -4,16 +4,33 @@ part of main
 // An output was given a name that's needed for something else.
 data NameClash { message: Text }
 
-const not_a_sound = "--sound would overwrite a file that isn't a sound"
+// A file that begins with an output's signature is taken for its kind. No song begins with one.
+table Output | signature: Str | kind: Str {
+  score      | "<svg"         | "score"
+  sound      | "RIFF"         | "sound"
+  pages      | "<svg"         | "score"
+}
+
+fn Output.would_overwrite(self, what: Str) -> NameClash {
+  NameClash { message: "--{@name} would overwrite {what}" }
+}
+
+fn Output.would_overwrite_other_kind(self) -> NameClash {
+  @would_overwrite("a file that isn't a {@kind}")
+}
+
+fn begins_as(output: Output, file: Path) -> Bool {
+  io.open(file).read_exact(0, output.signature.size) == output.signature.bytes
+}
 
 // Fails if an output is refused, and changes nothing.
 fn check_outputs(plan: Plan) {
   claim never uses files except [files.read, rehearse_save]
 
-  protect_song(plan.score, plan.source, "--score")
-  protect_song(plan.sound, plan.source, "--sound")
-  protect_other_files(plan.score, "<svg", "--score would overwrite a file that isn't a score")
-  protect_other_files(plan.sound, "RIFF", not_a_sound)
+  protect_song(plan.score, plan.source, :score)
+  protect_song(plan.sound, plan.source, :sound)
+  protect_other_files(plan.score, :score)
+  protect_other_files(plan.sound, :sound)
   if plan.pages is some((folder, booklet)) {
     others = [plan.score, plan.sound].filter_map(output => output)
     check_folder(folder, booklet.pages.size, plan.source, others) catch e {
@@ -30,7 +47,7 @@ fn check_outputs(plan: Plan) {
 // sound's name led when its save began, and is replaced even if a link has changed since.
 fn look_again(plan: Plan, sound_file: Path?) {
   check_outputs(plan)
-  protect_other_files(sound_file, "RIFF", not_a_sound)
+  protect_other_files(sound_file, :sound)
 
   // The sound's save has begun, and a descriptor such as /dev/fd/3 can't be saved to twice. So it's
   // only rehearsed again over what might refuse it.
@@ -39,11 +56,11 @@ fn look_again(plan: Plan, sound_file: Path?) {
 }
 
 // Goes by what the file holds, which also protects a song that came in through standard input.
-fn protect_song(output: Path?, source: [u8], option: Str) {
+fn protect_song(target: Path?, source: [u8], output: Output) {
   claim never uses files except [files.read]
 
   // It only passes a path that has no file, or one of another size, or one with other contents.
-  claim if succeeds and output is some(path) {
+  claim if succeeds and target is some(path) {
     any io.stat(seen) returned found {
       seen == path
         and if found is some(existing) and existing.kind is :file and existing.size == source.size {
@@ -54,28 +71,28 @@ fn protect_song(output: Path?, source: [u8], option: Str) {
     }
   }
 
-  path = output else return
+  path = target else return
   existing = io.stat(path) else return
   if existing.kind is :file and existing.size == source.size and io.read(path) == source {
-    fail NameClash { message: "{option} would overwrite the song" }
+    fail output.would_overwrite("the song")
   }
 }
 
-// An output only replaces a file that's empty, or that begins with its format's `signature`. No
-// song begins with either, and this protects a draft too, which reading it as a song would not.
-fn protect_other_files(output: Path?, signature: Str, take message: Text) {
-  path = output else return
+// An output only replaces a file that's empty or of its own kind. This protects a draft too, which
+// reading it as a song would not.
+fn protect_other_files(target: Path?, output: Output) {
+  path = target else return
   existing = io.stat(path) else return
-  if existing.kind is not :file or existing.size == 0 { return }
-  head = io.open(path).read_exact(0, signature.size)
-  if head != signature.bytes { fail NameClash { message } }
+  if existing.kind is :file and existing.size > 0 and not begins_as(output, path) {
+    fail output.would_overwrite_other_kind()
+  }
 }
 
 // Fails if the sound has the score's name, or is too long.
 fn check_sound(plan: Plan) {
   path = plan.sound else return
   if plan.score is some(other) and is_same_output(path, other) {
-    fail NameClash { message: "--sound would overwrite the score" }
+    fail Output.sound.would_overwrite("the score")
   }
 
   _ = Recording(plan.night)
@@ -87,12 +104,12 @@ fn check_folder(folder: Path, count: Int, source: [u8], outputs: [Path]) {
   for entry in entries {
     is_wanted = page_names.is_page(entry.name) and not page_names.is_past(entry.name, count)
     if is_wanted and entry.stat.kind is :file {
-      protect_song("{folder}/{entry.name}", source, "--pages")
+      protect_song(path_in(folder, entry.name), source, :pages)
     }
   }
 
   if outputs.any(output => is_in_the_way(output, folder, entries)) {
-    fail NameClash { message: "--pages would overwrite another output" }
+    fail Output.pages.would_overwrite("another output")
   }
 
   for number in 1..count + 1 { protect_from_page(page_path(folder, number)) }
@@ -100,7 +117,7 @@ fn check_folder(folder: Path, count: Int, source: [u8], outputs: [Path]) {
 
 fn has_page_name(path: Path, folder: Path) -> Bool {
   name = path.name()?.bytes.utf8() else return false
-  page_names.is_page(name) and io.is_within(path, "{folder}/{name}")
+  page_names.is_page(name) and io.is_within(path, path_in(folder, name))
 }
 
 // The output would be saved under a page's name, or where the folder has to go.
@@ -113,7 +130,7 @@ fn is_in_the_way(output: Path, folder: Path, entries: [io.Entry]) -> Bool {
     return true
   }
 
-  path = destination(output) else return false
+  path = comparable_place(output) else return false
   has_page_name(path, folder) or io.is_within(folder, path)
 }
 
@@ -123,8 +140,6 @@ spec fn was_seen_as_score(path: Path) -> Bool {
     file.name == path.display() and at == 0 and head is some(bytes) and bytes == "<svg".bytes
   }
 }
-
-fn begins_as_score(path: Path) -> Bool { io.open(path).read_exact(0, 4) == "<svg".bytes }
 
 // A page replaces what --score would, except that it never follows a link.
 fn protect_from_page(path: Path) {
@@ -141,8 +156,8 @@ fn protect_from_page(path: Path) {
   }
 
   existing = file_details.metadata(path, follow: false) else return
-  if existing.kind is not :file or (existing.size > 0 and not begins_as_score(path)) {
-    fail NameClash { message: "--pages would overwrite a file that isn't a score" }
+  if existing.kind is not :file or (existing.size > 0 and not begins_as(:pages, path)) {
+    fail Output.pages.would_overwrite_other_kind()
   }
 }
 
@@ -150,7 +165,7 @@ fn protect_from_page(path: Path) {
 fn is_old_page(path: Path) -> Bool {
   existing = file_details.metadata(path, follow: false) else return false
   existing.kind is :file
-    and (begins_as_score(path) catch io.Error { reason: :denied, .. } { false })
+    and (begins_as(:pages, path) catch io.Error { reason: :denied, .. } { false })
 }
 
 // Abandons a save that has begun.

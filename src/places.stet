@@ -3,7 +3,7 @@ part of main
 
 fn path_in(folder: Path, name: Str) -> Path { "{folder}/{name}" }
 
-fn page_path(folder: Path, number: Int) -> Path { "{folder}/{page_names.of(number)}" }
+fn page_path(folder: Path, number: Int) -> Path { path_in(folder, page_names.of(number)) }
 
 fn is_pipe_or_device(path: Path) -> Bool {
   io.stat(path) is some(existing) and existing.kind is not :file | :folder
@@ -13,20 +13,21 @@ fn is_standard_output(output: Path?) -> Bool {
   output is some(path) and io.is_same_file(path, "/dev/stdout")
 }
 
-// Where an output would be saved, or none if it's a pipe or a device. Comparing two paths follows
-// their links, except for one that leads to a file which isn't there yet.
-fn destination(output: Path?) -> Path? {
-  path = try output
-  existing = io.stat(path) else return file_details.resolve_link(path)
-  if existing.kind is :file { path } else { none }
-}
-
-// The file that saving to `path` would write, or none if it's a pipe or a device.
-fn file_behind(path: Path) -> Path? {
-  if is_pipe_or_device(path) { return none }
+// The file that a save to `output` would replace, or none if it's a pipe or a device. Its link is
+// followed now, so the answer names the same file even if that link is changed later.
+fn pinned_file(output: Path) -> Path? {
+  if is_pipe_or_device(output) { return none }
 
   // A link to a standard stream can't be resolved.
-  file_details.resolve_link(path) catch io.Error { reason: :denied, .. } { path }
+  file_details.resolve_link(output) catch io.Error { reason: :denied, .. } { output }
+}
+
+// A path for comparing `output` with others at once, or none if it's a pipe, a device or a folder.
+// Unlike `pinned_file`, it leaves links for the comparison to follow. It only follows one whose
+// file isn't there yet, as a comparison wouldn't, and fails if it can't.
+fn comparable_place(output: Path) -> Path? {
+  existing = io.stat(output) else return file_details.resolve_link(output)
+  if existing.kind is :file { output } else { none }
 }
 
 fn is_same_place(one: Path, other: Path) -> Bool {
@@ -35,7 +36,7 @@ fn is_same_place(one: Path, other: Path) -> Bool {
 
 fn is_same_output(one: Path, other: Path) -> Bool {
   {
-    match (destination(one), destination(other)) {
+    match (comparable_place(one), comparable_place(other)) {
       (some(first), some(second)) => is_same_place(first, second)
       else => io.is_same_file(one, other)
     }
@@ -57,8 +58,8 @@ fn names_in(path: Path) -> List<Text> {
 // Making the pages' folder would make the output's too. The program may not look at the folders
 // above the pages', so for those it goes by their spelling.
 fn comes_with_folder(output: Path, folder: Path) -> Bool {
-  path = destination(output) else return false
+  path = comparable_place(output) else return false
   var above = names_in(path)
   name = above.pop() else return false
-  names_in(folder).first_items(above.size) == above or is_same_place(path, "{folder}/{name}")
+  names_in(folder).first_items(above.size) == above or is_same_place(path, path_in(folder, name))
 }

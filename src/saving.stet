@@ -40,7 +40,7 @@ fn save_score_and_sound(plan: Plan, edit saved: List<Path>) {
   }
 
   if plan.sound is some(path) {
-    file = file_behind(path)
+    file = pinned_file(path)
     io.save_or_print(path, add => {
       // The sound only takes its name if this block succeeds.
       claim if succeeds { has_had_last_look(plan.sound) }
