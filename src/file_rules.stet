@@ -1,4 +1,5 @@
 // The rules for the user's files: what refuses a run, and which old pages may be removed.
+// `check_outputs` gives the order of the refusals.
 part of main
 
 // An output was given a name that's needed for something else.
@@ -23,7 +24,8 @@ fn begins_as(output: Output, file: Path) -> Bool {
   io.open(file).read_exact(0, output.signature.size) == output.signature.bytes
 }
 
-// Fails if an output is refused, and changes nothing.
+// Fails if an output is refused, and changes nothing. A run with several faults is refused for the
+// one that's reached first.
 fn check_outputs(plan: Plan) {
   claim never uses files except [files.read, rehearse_save]
 
@@ -31,26 +33,34 @@ fn check_outputs(plan: Plan) {
   protect_song(plan.sound, plan.source, :sound)
   protect_other_files(plan.score, :score)
   protect_other_files(plan.sound, :sound)
-  if plan.pages is some((folder, booklet)) {
-    others = [plan.score, plan.sound].filter_map(output => output)
-    check_folder(folder, booklet.pages.size, plan.source, others) catch e {
-      check_sound(plan)  // The sound's refusals come before the pages'.
-      fail e
-    }
-  }
 
-  rehearse_save(plan, plan.score)
+  // The last three go in a circle: the pages come before the score's rehearsal, that comes before
+  // the sound, and the sound comes before the pages. So the pages' refusal is held back.
+  pages_refusal = refusal_of_pages(plan)
+  if pages_refusal is none { rehearse_save(plan, plan.score) }
   check_sound(plan)
+  match pages_refusal {
+    some(:clash(clash)) => fail clash
+    some(:trouble(problem)) => fail problem
+    none => {}
+  }
 }
 
-// Refuses whatever has come in an output's way since the run began. `sound_file` is where the
+// The look that's taken before anything is saved. The sound's rehearsal isn't in `check_outputs`,
+// since the last look comes in the middle of the sound's own save, and a descriptor such as
+// /dev/fd/3 can't be saved to twice.
+fn take_first_look(plan: Plan) {
+  check_outputs(plan)
+  rehearse_save(plan, plan.sound)
+}
+
+// Refuses whatever has come in an output's way since the first look. `sound_file` is where the
 // sound's name led when its save began, and is replaced even if a link has changed since.
-fn look_again(plan: Plan, sound_file: Path?) {
+fn take_last_look(plan: Plan, sound_file: Path?) {
   check_outputs(plan)
   protect_other_files(sound_file, :sound)
 
-  // The sound's save has begun, and a descriptor such as /dev/fd/3 can't be saved to twice. So it's
-  // only rehearsed again over what might refuse it.
+  // The sound is only rehearsed again over what might refuse it: a folder or a read-only file.
   existing = file_details.metadata(plan.sound else return, follow: true) else return
   if existing.kind is :folder or existing.mode & 0o200 == 0 { rehearse_save(plan, plan.sound) }
 }
@@ -95,7 +105,22 @@ fn check_sound(plan: Plan) {
     fail Output.sound.would_overwrite("the score")
   }
 
-  _ = Recording(plan.night)
+  if sound.frame_count(plan.night) is none { fail TooLong {} }
+}
+
+type PagesRefusal = clash(NameClash) | trouble(io.Error)
+
+fn refusal_of_pages(plan: Plan) -> PagesRefusal? {
+  (folder, booklet) = try plan.pages
+  others = [plan.score, plan.sound].filter_map(output => output)
+  check_folder(folder, booklet.pages.size, plan.source, others) catch e {
+    return match e {
+      NameClash(clash) => :clash(clash)
+      io.Error(problem) => :trouble(problem)
+    }
+  }
+
+  none
 }
 
 // Fails if anything stands in the way of `count` pages.

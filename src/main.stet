@@ -132,8 +132,7 @@ fn perform(
   night = performance.perform(tune)
   pages = pages_path.map(folder => (folder, Booklet(night)))
   plan = Plan { night, source, score: score_path, sound: sound_path, pages }
-  check_outputs(plan)
-  rehearse_save(plan, plan.sound)
+  take_first_look(plan)
 
   // This is asked before saving, which would give the name to a new file.
   is_printed = is_standard_output(score_path) or is_standard_output(sound_path)

@@ -46,12 +46,12 @@ fn save_score_and_sound(plan: Plan, edit saved: List<Path>) {
       claim if succeeds { has_had_last_look(plan.sound) }
 
       Recording(plan.night).write(add)
-      look_again(plan, file)
+      take_last_look(plan, file)
     })
 
     if file is not none { saved.push(path) }
   } else {
-    check_outputs(plan)
+    take_last_look(plan, none)
   }
 
   if unsaved_score is some((path, svg)) {

@@ -76,6 +76,11 @@ proof fn delay_is_heard(
   claim is_heard_late(entrance, chorus, broccoli, tempo)
 }
 
+// How long the recording is, or none if it's too long for a WAV file.
+pub fn frame_count(night: Performance) -> FrameCount? {
+  FrameCount.of(measure.frame_of(night.end(), night.song.tempo) + tail_frames)
+}
+
 pub fn Recording.new(night: Performance) -> Recording {
   claim if succeeds {
     sings(result.chorus.tones, night.song.notes, night.song.tempo)
@@ -105,7 +110,7 @@ pub fn Recording.new(night: Performance) -> Recording {
 
   tempo = night.song.tempo
   Recording {
-    frames: FrameCount.of(measure.frame_of(night.end(), tempo) + tail_frames) else fail TooLong {},
+    frames: frame_count(night) else fail TooLong {},
     seed: night.song.seed,
     piano: Part { tones: accompaniment.arrange(night).map(strike => piano.tone_of(strike, tempo)) },
     chorus: Part { tones: night.song.notes.map(note => tone.of(note, tempo)) },
