@@ -5,7 +5,7 @@ import ./lettering { Style }
 import ./measure { x_of }
 import ./pagination { Page }
 import ./paper { left, right, x_on }
-import ./procession { Vegetable, chorus_stave, ground }
+import ./procession { Vegetable, chorus_stave }
 import ./song { Accidental, Note, Song }
 import ./stave { Stave }
 
@@ -17,6 +17,8 @@ pub const his_height = 192
 // A bar's number is this far above the bottom line, which clears the highest note.
 const number_height = 85
 
+// Unlike the strip's, a page's curtain hangs below the stave, so that a page which is all after the
+// curtain still has both staves.
 const curtain_top = 256
 
 // All that one voice sings. The accidentals are chosen for the whole part, so they're right for a
@@ -27,9 +29,6 @@ pub fn Part.new(take notes: List<Note>) -> Part {
   accidentals = stave.accidentals(notes)
   Part { notes, accidentals }
 }
-
-// A stave stops just past its last note's tail.
-fn stave_end(page: Page) -> Int { x_on(page, page.end) - 14 }
 
 // What to write at each bar that begins on the page, and at the one that's under way as it starts.
 fn bar_names(written: Song, page: Page) -> List<(Int, Text)> {
@@ -48,20 +47,20 @@ fn bar_names(written: Song, page: Page) -> List<(Int, Text)> {
 
 // A red line with an arrow, which stands where a bar line would.
 fn carry_on_mark(on: Stave, page: Page) -> Html {
-  (x, y) = (x_on(page, page.carry_on) - 30, on.bottom - number_height - 20)
+  (x, y) = (stave.bar_line_x(page.carry_on - page.start), on.bottom - number_height - 20)
   "<path class='carry-on' d='M{x},{on.bottom + 56} V{y} L{x + 16},{y + 11} L{x},{y + 22}'></path>\n"
 }
 
 // Shades the beats that the page repeats, between the heights `from` and `to`.
 pub fn shade(page: Page, from: Int, to: Int) -> Html {
   if not page.repeats() { return "" }
-  width = x_on(page, page.carry_on) - x_of(0)
-  "<rect class='shade' x='{x_of(0) - 30}' y='{from}' width='{width}' height='{to - from}'></rect>\n"
+  (x, until) = (stave.bar_line_x(0), stave.bar_line_x(page.carry_on - page.start))
+  "<rect class='shade' x='{x}' y='{from}' width='{until - x}' height='{to - from}'></rect>\n"
 }
 
 // Draws the stave with its clef, its bar lines and their numbers, and any mark for carrying on.
 fn ruled(on: Stave, written: Song, page: Page) -> Html {
-  var parts: List<Html> = [on.lines(left, stave_end(page))]
+  var parts: List<Html> = [on.lines(left, stave.end_x(page.end - page.start))]
   for end in written.bar_ends[written.bar_ends.partition_point(end => end <= page.start)..] {
     if end > page.end { break }
     parts.push(on.bar_line(end - page.start))
@@ -104,39 +103,30 @@ fn words(pieces: [Piece], page: Page, y: Int, until: Int) -> List<Html> {
   places.map(place => Style.syllable.set(place.text, place.x, y, place.room))
 }
 
-// It hangs below the stave, so that a page which is all after the curtain still has both staves.
-fn curtain(edge: Int, bottom: Int) -> Html {
-  """
-    <g id="curtain" transform="translate({edge},{curtain_top})">
-    <rect class="carved" fill="url(#folds)" width="{right - edge}" height="{bottom - curtain_top}"></rect>
-    <rect fill="url(#valance)" width="{right - edge}" height="60"></rect></g>
-
-    """
-}
-
 // Draws the procession down to `bottom`. `company` has a vegetable for each of the part's notes.
 pub fn chorus(written: Song, part: Part, company: [Vegetable], page: Page, bottom: Int) -> Html {
   has_curtain = written.curtain <= page.end
   edge = if not has_curtain {
     right
   } else if written.curtain > page.start {
-    x_on(page, written.curtain) - 14
+    procession.curtain_x(written.curtain - page.start)
   } else {
     left
   }
 
   pieces = excerpt.on_page(part.notes, page)
-  var parts = pieces.map(piece => part.draw_piece(piece, page, chorus_stave, ground - 28))
-  parts.append(words(pieces, page, ground + 31, edge))
+  var parts = pieces.map(piece => part.draw_piece(piece, page, chorus_stave, procession.pole_end))
+  parts.append(words(pieces, page, procession.words_baseline, edge))
   for piece in pieces {
-    x = x_on(page, piece.note.start) - 38
-    parts.push("<use href='#chorus-{company[piece.index]}' x='{x}' y='{ground}'></use>\n")
+    parts.push(company[piece.index].draw(piece.note.start - page.start))
   }
 
-  if has_curtain { parts.push(curtain(edge, bottom)) }
+  if has_curtain {
+    parts.push(procession.curtain(edge, right, curtain_top, bottom))
+  }
+
   """
-    <rect fill="url(#fields)" width="{edge - left}" height="130" transform="translate({left},{ground - 130})"></rect>
-    <path class="line" stroke-width="5" d="M{left},{ground + 2} H{edge}"></path>
+    {procession.fields(left, edge)}<path class="line" stroke-width="5" d="{procession.ground_line(left, edge)}"></path>
     {ruled(chorus_stave, written, page)}{parts}
     """
 }

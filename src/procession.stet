@@ -1,15 +1,21 @@
-// The top of the score: a vegetable for each note of the tune, carrying it on a pole, and then the
-// curtain.
+// The procession, as both the strip and the pages have it: a vegetable for each note of the tune,
+// carrying it on a pole, and then the curtain.
 import markup
 import random
 import ./measure { x_of }
-import ./song { Song }
 import ./stave { Stave }
 
 pub const chorus_stave = Stave { bottom: 232 }
-const top = 140
 pub const ground = 418
-pub const bottom = 464
+pub const words_baseline = ground + 31
+
+// A note's stem is its pole, which ends just below its vegetable's hand.
+pub const pole_end = ground - 28
+
+// A vegetable stands this far behind its note, so that its hand is on the pole.
+const arm_length = 38
+
+const fields_height = 130
 
 // Each of these is cut in blocks/chorus.svg.
 pub type Vegetable = carrot | turnip | onion | leek | beetroot | aubergine | potato
@@ -28,27 +34,26 @@ pub fn cast(count: Size, seed: Int) -> List<Vegetable> {
   company
 }
 
-pub fn curtain_x(written: Song) -> Int { x_of(written.curtain) - 14 }
+// Draws the vegetable carrying a note that begins at this tick.
+pub fn Vegetable.draw(self, tick: Int) -> Html {
+  "<use href='#chorus-{self}' x='{x_of(tick) - arm_length}' y='{ground}'></use>\n"
+}
 
-// Draws everything between the x positions `left` and `right`.
-pub fn draw(written: Song, left: Int, right: Int) -> Html {
-  edge = curtain_x(written)
-  var parts: List<Html> = [chorus_stave.lines(left, edge)]
-  for end in written.bar_ends { parts.push(chorus_stave.bar_line(end)) }
-  accidentals = stave.accidentals(written.notes)
-  for index, note in written.notes {
-    parts.push(chorus_stave.note(note, accidentals[index], ground - 28))
-  }
-
-  parts.append(stave.words(written.notes, ground + 31, left, edge))
-  for index, vegetable in cast(written.notes.size, written.seed) {
-    x = x_of(written.notes[index].start) - 38
-    parts.push("<use href='#chorus-{vegetable}' x='{x}' y='{ground}'></use>\n")
-  }
-
+pub fn fields(left: Int, right: Int) -> Html {
   """
-    <rect fill="url(#fields)" width="{edge - left}" height="130" transform="translate({left},{ground - 130})"></rect>
-    {parts}<path class="line" stroke-width="5" d="M{left},{top} H{right} M{left},{ground + 2} H{edge}"></path>
+    <rect fill="url(#fields)" width="{right - left}" height="{fields_height}" transform="translate({left},{ground - fields_height})"></rect>
+
+    """
+}
+
+// The path of the line that they walk on.
+pub fn ground_line(left: Int, right: Int) -> Text { "M{left},{ground + 2} H{right}" }
+
+// The curtain's edge is where the chorus's stave would end.
+pub fn curtain_x(tick: Int) -> Int { stave.end_x(tick) }
+
+pub fn curtain(edge: Int, right: Int, top: Int, bottom: Int) -> Html {
+  """
     <g id="curtain" transform="translate({edge},{top})">
     <rect class="carved" fill="url(#folds)" width="{right - edge}" height="{bottom - top}"></rect>
     <rect fill="url(#valance)" width="{right - edge}" height="60"></rect></g>

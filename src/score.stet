@@ -9,6 +9,7 @@ import ./performance { Performance }
 import ./procession
 import ./song { ticks_per_beat }
 import ./stage
+import ./strip_staves
 
 const style: Html = embed "blocks/style.svg"
 const chorus_blocks: Html = embed "blocks/chorus.svg"
@@ -44,7 +45,7 @@ pub fn blocks(seed: Int) -> Html {
 // The last caption is pinned to the curtain.
 fn placard(night: Performance) -> Html {
   """
-    <g transform="translate({procession.curtain_x(night.song) + 40},280)">
+    <g transform="translate({procession.curtain_x(night.song.curtain) + 40},280)">
     <rect class="paper carved" width="{placard_width}" height="72" filter="url(#cut)"></rect>
     <rect class="line" x="7" y="7" width="{placard_width - 14}" height="58"></rect>
     <text class="remark" x="{placard_width / 2}" y="43" text-anchor="middle">{captions.for_ending(night)}</text></g>
@@ -58,11 +59,11 @@ pub fn draw(night: Performance) -> Text {
   beat_time = measure.describe(ticks_per_beat, written.tempo)
   title_end = 100 + title_letter_width * written.title.char_count()
   right = max(
-    max(x_of(night.end()) + 90, procession.curtain_x(written) + placard_width + 80),
+    max(x_of(night.end()) + 90, procession.curtain_x(written.curtain) + placard_width + 80),
     max(title_end, footer.right_end(night)),
   )
 
-  (dark_stage, stage_bottom) = stage.draw(night, procession.bottom, margin, right)
+  (dark_stage, stage_bottom) = stage.draw(night, strip_staves.chorus_bottom, margin, right)
   (foot, bottom) = footer.draw(night, stage_bottom, margin, right)
   (width, height) = (right + margin, bottom + margin)
   page: Html = """
@@ -72,7 +73,7 @@ pub fn draw(night: Performance) -> Text {
     <text class="title" x="66" y="91">{written.title}</text>
     <text class="remark" x="{80 + beat}" y="124">is {beat_time}, for the punctual and for the Broccoli alike.</text>
     <path class="line" stroke-width="2" d="M68,112 v12 v-6 h{beat} v-6 v12"></path>
-    {procession.draw(written, margin, right)}{placard(night)}{dark_stage}{foot}
+    {strip_staves.chorus(written, margin, right)}{placard(night)}{dark_stage}{foot}
     <rect class="line" stroke-width="8" x="{margin}" y="{margin}" width="{right - margin}" height="{bottom - margin}"></rect>
     <rect fill="url(#grain)" width="{width}" height="{height}"></rect>
     </svg>

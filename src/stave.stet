@@ -23,9 +23,14 @@ pub fn Stave.lines(self, left: Int, right: Int) -> Html {
     """
 }
 
+// A stave that ends at this tick stops just past its last note's tail.
+pub fn end_x(tick: Int) -> Int { x_of(tick) - 14 }
+
 // A bar line stands a little before its tick, to clear the note that's there.
+pub fn bar_line_x(tick: Int) -> Int { x_of(tick) - 30 }
+
 pub fn Stave.bar_line(self, tick: Int) -> Html {
-  "<path class='line' stroke-width='2' d='M{x_of(tick) - 30},{@bottom} v{-8 * step}'></path>\n"
+  "<path class='line' stroke-width='2' d='M{bar_line_x(tick)},{@bottom} v{-8 * step}'></path>\n"
 }
 
 fn ledger_lines(height: Int) -> Text {
