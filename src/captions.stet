@@ -1,6 +1,6 @@
 // What the record says about each delay, and about how the evening ended.
 import random
-import ./performance { Performance }
+import ./performance { Entrance, Performance }
 import ./signs { Sign }
 
 fn excuses(sign: Sign) -> [Str; 4] {
@@ -42,6 +42,10 @@ fn excuses(sign: Sign) -> [Str; 4] {
       "The snail has forgotten something, and goes back.",
     ]
   }
+}
+
+pub fn heading(number: Int, entrance: Entrance) -> Text {
+  "Cue {number}: {entrance.cue.sign.reason}"
 }
 
 // Returns a caption for each entrance. The seed picks where to start, and none is repeated

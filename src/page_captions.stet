@@ -1,6 +1,6 @@
 // The foot of a page: a caption for each cue that it shows whole, in two columns.
 import markup
-import ./footer
+import ./captions
 import ./lettering { Style }
 import ./paper { Spacing, left, right }
 import ./performance { Entrance }
@@ -19,7 +19,7 @@ fn corner(place: Int, top: Int, spacing: Spacing) -> (Int, Int) {
 }
 
 fn Caption.draw(self, x: Int, y: Int, spacing: Spacing) -> Html {
-  heading = footer.heading(@cue_number, @entrance)
+  heading = captions.heading(@cue_number, @entrance)
   (side, lines): (Int, List<Html>) = match spacing {
     :roomy => (
       54,

@@ -1,6 +1,7 @@
 // A page's two staves: the procession's above the stage, and his own below it.
 import markup
 import ./excerpt { Piece }
+import ./his_line
 import ./lettering { Style }
 import ./measure { x_of }
 import ./pagination { Page }
@@ -9,9 +10,11 @@ import ./procession { Vegetable, chorus_stave }
 import ./song { Accidental, Note, Song }
 import ./stave { Stave }
 
-// These are measured down from the top of his part.
+// These are measured down from the top of his part. They aren't the strip's, since a page has bar
+// numbers above his stave and larger words below it.
 const his_stave_bottom = 106
 const his_words_baseline = 185
+const his_lowest_stem = his_words_baseline - 19
 pub const his_height = 192
 
 // A bar's number is this far above the bottom line, which clears the highest note.
@@ -131,16 +134,14 @@ pub fn chorus(written: Song, part: Part, company: [Vegetable], page: Page, botto
     """
 }
 
+// Draws his stave from `top` down. Unlike the strip's, it has the chorus's bars.
 pub fn his(written: Song, part: Part, page: Page, top: Int) -> Html {
-  (on, baseline) = (Stave { bottom: top + his_stave_bottom }, top + his_words_baseline)
+  on = Stave { bottom: top + his_stave_bottom }
   pieces = excerpt.on_page(part.notes, page)
   notes = pieces.map(piece => {
-    part.draw_piece(piece, page, on, min(on.y_of(piece.note.spelling) + 30, baseline - 19))
+    part.draw_piece(piece, page, on, his_line.stem_end(on, piece.note, top + his_lowest_stem))
   })
 
-  """
-    {ruled(on, written, page)}<g id="his-line" color="#2b7031">
-    {notes}{words(pieces, page, baseline, right)}</g>
-
-    """
+  sung = his_line.in_green(notes, words(pieces, page, top + his_words_baseline, right))
+  "{ruled(on, written, page)}{sung}"
 }

@@ -3,12 +3,12 @@
 import markup
 import random
 import ./captions
-import ./footer
 import ./measure { x_of }
 import ./performance { Performance }
 import ./procession
 import ./song { ticks_per_beat }
 import ./stage
+import ./strip_captions
 import ./strip_staves
 
 const style: Html = embed "blocks/style.svg"
@@ -60,11 +60,12 @@ pub fn draw(night: Performance) -> Text {
   title_end = 100 + title_letter_width * written.title.char_count()
   right = max(
     max(x_of(night.end()) + 90, procession.curtain_x(written.curtain) + placard_width + 80),
-    max(title_end, footer.right_end(night)),
+    max(title_end, strip_captions.right_end(night)),
   )
 
   (dark_stage, stage_bottom) = stage.draw(night, strip_staves.chorus_bottom, margin, right)
-  (foot, bottom) = footer.draw(night, stage_bottom, margin, right)
+  his = strip_staves.his(night.his_notes(), stage_bottom, margin, right)
+  (foot, bottom) = strip_captions.draw(night, stage_bottom + strip_staves.his_height)
   (width, height) = (right + margin, bottom + margin)
   page: Html = """
     <svg xmlns="http://www.w3.org/2000/svg" width="{width}" height="{height}" viewBox="0 0 {width} {height}">
@@ -73,7 +74,7 @@ pub fn draw(night: Performance) -> Text {
     <text class="title" x="66" y="91">{written.title}</text>
     <text class="remark" x="{80 + beat}" y="124">is {beat_time}, for the punctual and for the Broccoli alike.</text>
     <path class="line" stroke-width="2" d="M68,112 v12 v-6 h{beat} v-6 v12"></path>
-    {strip_staves.chorus(written, margin, right)}{placard(night)}{dark_stage}{foot}
+    {strip_staves.chorus(written, margin, right)}{placard(night)}{dark_stage}{his}{foot}
     <rect class="line" stroke-width="8" x="{margin}" y="{margin}" width="{right - margin}" height="{bottom - margin}"></rect>
     <rect fill="url(#grain)" width="{width}" height="{height}"></rect>
     </svg>

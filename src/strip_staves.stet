@@ -1,11 +1,18 @@
-// The strip's procession, whose stave ends at the curtain.
+// The strip's two staves: the procession's above the stage, and his own below it.
 import markup
+import ./his_line
 import ./procession { chorus_stave }
-import ./song { Song }
-import ./stave
+import ./song { Note, Song }
+import ./stave { Stave }
 
 const chorus_top = 140
 pub const chorus_bottom = 464
+
+// These are measured down from the top of his part.
+const his_stave_bottom = 98
+const his_words_baseline = 186
+const his_lowest_stem = his_words_baseline - 18
+pub const his_height = 206
 
 // Draws the procession between the x positions `left` and `right`.
 pub fn chorus(written: Song, left: Int, right: Int) -> Html {
@@ -26,4 +33,17 @@ pub fn chorus(written: Song, left: Int, right: Int) -> Html {
     {parts}<path class="line" stroke-width="5" d="M{left},{chorus_top} H{right} {procession.ground_line(left, edge)}"></path>
     {procession.curtain(edge, right, chorus_top, chorus_bottom)}
     """
+}
+
+// Draws his stave from `top` down, with every note where he sings it. It has no bar lines.
+pub fn his(sung: [Note], top: Int, left: Int, right: Int) -> Html {
+  on = Stave { bottom: top + his_stave_bottom }
+  accidentals = stave.accidentals(sung)
+  notes = List.filled_by(sung.size, index => {
+    note = sung[index]
+    on.note(note, accidentals[index], his_line.stem_end(on, note, top + his_lowest_stem))
+  })
+
+  words = stave.words(sung, top + his_words_baseline, left, right)
+  "{on.lines(left, right)}{his_line.in_green(notes, words)}"
 }
