@@ -9,6 +9,7 @@ import ./performance { Entrance, Performance }
 import ./song { Tempo, ticks_per_beat }
 import ./stage { Blocking }
 
+// These are a little less than the strip's, so that the fullest page fits.
 const floor_depth = 182
 const apron_depth = 156
 
@@ -37,17 +38,15 @@ fn ruler(page: Page, entrance: Entrance, y: Int) -> Html {
     (entrance.cue.start, span.left, 12),
     (entrance.start(), span.right, -12),
   ] {
-    path.add(
-      if page.has(tick) {
-        " M{x},{y - 12} v18"
-      } else {
-        " M{x + barb},{y - 7} L{x},{y} L{x + barb},{y + 7}"
-      }
-    )
+    if page.has(tick) {
+      stage.mark_end(edit path, x, y)
+    } else {
+      path.add(" M{x + barb},{y - 7} L{x},{y} L{x + barb},{y + 7}")
+    }
   }
 
   (first, end) = (max(entrance.cue.start, page.start), min(entrance.start(), page.end))
-  for tick in first..end by ticks_per_beat { path.add(" M{x_on(page, tick)},{y} v-6") }
+  for tick in first..end by ticks_per_beat { stage.mark_beat(edit path, x_on(page, tick), y) }
   "<path class='ruler' d='{path}'></path>\n"
 }
 
@@ -110,33 +109,22 @@ pub fn draw(
   floor = top + floor_depth + spacing.gap
   var parts = List<Html>(), front = floor + 16
   for index in page.cues(night.entrances) {
-    entrance = night.entrances[index]
-    if page.has(entrance.cue.start) {
-      x = x_on(page, entrance.cue.start)
-      parts.push("<use href='#spotlight' x='{x}' y='{floor}'></use>\n")
-      parts.push(badge(index + 1, x, floor - 100))
-    }
-
-    if blocking[index].excuse_tick is some(tick) and page.has(tick) {
-      sign = entrance.cue.sign
-      parts.push("<use href='#detained-{sign}' x='{x_on(page, tick)}' y='{floor}'></use>\n")
-    }
-
-    if page.has(entrance.start()) {
-      x = x_on(page, entrance.start())
-      feet = floor + if blocking[index].is_on_apron { apron_depth } else { 0 }
-      parts.push("<use href='#broccoli' x='{x}' y='{feet}'></use>\n")
-      parts.push(badge(index + 1, x, feet - 20))
-      front = max(front, feet + 3)
+    for standing in blocking[index].place(night.entrances[index], floor, floor + apron_depth) {
+      if not page.has(standing.tick) { continue }
+      x = x_on(page, standing.tick)
+      parts.push(standing.draw(x))
+      match standing.role {
+        :spotlight => parts.push(badge(index + 1, x, standing.y - 100))
+        :excuse(_) => {}
+        :broccoli => {
+          parts.push(badge(index + 1, x, standing.y - 20))
+          front = max(front, standing.y + 3)
+        }
+      }
     }
   }
 
   (measured, rulers_bottom) = rulers(night, pages, page, front + spacing.gap, spacing)
   bottom = rulers_bottom + spacing.gap
-  picture: Html = """
-    <rect class="ink" x="{left}" y="{top}" width="{right - left}" height="{bottom - top}"></rect>
-    <rect fill="url(#boards)" width="{right - left}" height="44" transform="translate({left},{floor - 24})"></rect>
-    {parts}{measured}
-    """
-  (picture, bottom)
+  ("{stage.backdrop(left, right, top, floor, bottom)}{parts}{measured}", bottom)
 }

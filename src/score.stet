@@ -7,8 +7,8 @@ import ./measure { x_of }
 import ./performance { Performance }
 import ./procession
 import ./song { ticks_per_beat }
-import ./stage
 import ./strip_captions
+import ./strip_stage
 import ./strip_staves
 
 const style: Html = embed "blocks/style.svg"
@@ -63,7 +63,7 @@ pub fn draw(night: Performance) -> Text {
     max(title_end, strip_captions.right_end(night)),
   )
 
-  (dark_stage, stage_bottom) = stage.draw(night, strip_staves.chorus_bottom, margin, right)
+  (dark_stage, stage_bottom) = strip_stage.draw(night, strip_staves.chorus_bottom, margin, right)
   his = strip_staves.his(night.his_notes(), stage_bottom, margin, right)
   (foot, bottom) = strip_captions.draw(night, stage_bottom + strip_staves.his_height)
   (width, height) = (right + margin, bottom + margin)

@@ -1,16 +1,9 @@
-// The dark middle of the score: an empty spotlight at each cue, whatever detained him, the broccoli
-// himself, and a ruler that measures the distance.
+// The dark middle of the score, as both the strip and the pages have it: an empty spotlight at each
+// cue, whatever detained him, the broccoli himself, and the marks on a ruler.
 import markup
-import ./lanes { Span }
-import ./measure { x_of }
-import ./performance { Entrance, Performance }
-import ./song { Tempo, ticks_per_beat }
-
-// These are measured down from the top of the stage.
-const floor = 190
-const apron = 350
-
-const ruler_height = 44
+import ./performance { Entrance }
+import ./signs { Sign }
+import ./song { ticks_per_beat }
 
 // Where he and his excuse stand for one entrance.
 pub data Blocking { is_on_apron: Bool, excuse_tick: Int? }
@@ -66,49 +59,42 @@ pub fn block(entrances: [Entrance]) -> List<Blocking> {
   blocking
 }
 
-// Runs from the cue to the entrance, with a notch for each beat.
-fn ruler(entrance: Entrance, tempo: Tempo, y: Int) -> Html {
-  (from, to) = (x_of(entrance.cue.start), x_of(entrance.start()))
-  var path = "M{from},{y} H{to} M{from},{y - 12} v18 M{to},{y - 12} v18"
-  for tick in entrance.cue.start..entrance.start() by ticks_per_beat {
-    path.add(" M{x_of(tick)},{y} v-6")
+pub type Role = spotlight | excuse(Sign) | broccoli
+
+// Something that stands on the stage, with its feet at the height `y`.
+pub data Standing { role: Role, tick: Int, y: Int }
+
+// What stands on the stage for this entrance, given the heights of the floor and the apron.
+pub fn Blocking.place(self, entrance: Entrance, floor: Int, apron: Int) -> List<Standing> {
+  cue = entrance.cue
+  var placed: List<Standing> = [Standing { role: :spotlight, tick: cue.start, y: floor }]
+  if @excuse_tick is some(tick) {
+    placed.push(Standing { role: :excuse(cue.sign), tick, y: floor })
   }
 
-  delay = measure.describe(entrance.start() - entrance.cue.start, tempo)
+  feet = if @is_on_apron { apron } else { floor }
+  placed.push(Standing { role: :broccoli, tick: entrance.start(), y: feet })
+  placed
+}
+
+pub fn Standing.draw(self, x: Int) -> Html {
+  match @role {
+    :spotlight => "<use href='#spotlight' x='{x}' y='{@y}'></use>\n"
+    :excuse(sign) => "<use href='#detained-{sign}' x='{x}' y='{@y}'></use>\n"
+    :broccoli => "<use href='#broccoli' x='{x}' y='{@y}'></use>\n"
+  }
+}
+
+// The darkness, and the boards that they stand on.
+pub fn backdrop(left: Int, right: Int, top: Int, floor: Int, bottom: Int) -> Html {
   """
-    <path class="ruler" d="{path}"></path>
-    <text class="delay" x="{(from + to) / 2}" y="{y + 23}">{delay}</text>
-
-    """
-}
-
-// Draws the stage from `top` down, between `left` and `right`, and returns it with its bottom.
-pub fn draw(night: Performance, top: Int, left: Int, right: Int) -> (Html, Int) {
-  blocking = block(night.entrances)
-  front = top + if blocking.any(each => each.is_on_apron) { apron } else { floor }
-  ruler_lanes = lanes.assign(night.entrances.map(entrance => Span {
-    left: x_of(entrance.cue.start) - 20,
-    right: x_of(entrance.start()) + 20,
-  }))
-
-  var parts = List<Html>()
-  for index, entrance in night.entrances {
-    parts.push("<use href='#spotlight' x='{x_of(entrance.cue.start)}' y='{top + floor}'></use>\n")
-    if blocking[index].excuse_tick is some(tick) {
-      sign = entrance.cue.sign
-      parts.push("<use href='#detained-{sign}' x='{x_of(tick)}' y='{top + floor}'></use>\n")
-    }
-
-    feet = top + if blocking[index].is_on_apron { apron } else { floor }
-    parts.push("<use href='#broccoli' x='{x_of(entrance.start())}' y='{feet}'></use>\n")
-    parts.push(ruler(entrance, night.song.tempo, front + 40 + ruler_height * ruler_lanes[index]))
-  }
-
-  bottom = front + 32 + ruler_height * lanes.count(ruler_lanes)
-  picture: Html = """
     <rect class="ink" x="{left}" y="{top}" width="{right - left}" height="{bottom - top}"></rect>
-    <rect fill="url(#boards)" width="{right - left}" height="44" transform="translate({left},{top + floor - 24})"></rect>
-    {parts}
+    <rect fill="url(#boards)" width="{right - left}" height="44" transform="translate({left},{floor - 24})"></rect>
+
     """
-  (picture, bottom)
 }
+
+// These add a mark to the path of a ruler that lies at the height `y`.
+pub fn mark_end(edit path: Text, x: Int, y: Int) { path.add(" M{x},{y - 12} v18") }
+
+pub fn mark_beat(edit path: Text, x: Int, y: Int) { path.add(" M{x},{y} v-6") }
