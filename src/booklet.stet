@@ -10,9 +10,9 @@ import ./pagination { Page }
 import ./paper { Spacing, left, right, top }
 import ./performance { Performance }
 import ./procession { Vegetable }
-import ./score
 import ./song { Song, ticks_per_beat }
 import ./stage { Blocking }
+import ./woodblocks
 
 const page_style: Html = embed "blocks/page_style.svg"
 
@@ -39,7 +39,7 @@ pub fn Booklet.new(night: Performance) -> Booklet {
   Booklet {
     night,
     pages: pagination.paginate(night),
-    blocks: score.blocks(night.song.seed),
+    blocks: woodblocks.for_print(:page, night.song.seed),
     blocking: stage.block(night.entrances),
     company: procession.cast(night.song.notes.size, night.song.seed),
     chorus: Part(night.song.notes),
@@ -96,14 +96,6 @@ fn Booklet.body(self, page: Page, spacing: Spacing) -> (Html, Int) {
   ("{dark_stage}{chorus}{his}{shade}{foot}", bottom + spacing.gap + 4)
 }
 
-// Two of the excuses have words cut in them, which on a page would be too small to read.
-fn enlarge_excuses(svg: Str) -> Text {
-  enlarged = "font-size=\"{lettering.smallest}\" lengthAdjust=\"spacingAndGlyphs\" textLength="
-  svg
-    .replace(`<text x="3" y="-75" font-size="12"`, `<text x="3" y="-72" ` + enlarged + `"68"`)
-    .replace(`<text y="-87" font-size="15"`, `<text y="-85" ` + enlarged + `"60"`)
-}
-
 // Draws the page with this number, counting from 1.
 pub fn Booklet.draw(self, number: Int) -> Text {
   page = @pages[number - 1]
@@ -120,5 +112,5 @@ pub fn Booklet.draw(self, number: Int) -> Text {
     </svg>
 
     """
-  enlarge_excuses(sheet.xml())
+  sheet.xml()
 }

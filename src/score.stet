@@ -1,7 +1,6 @@
 // The score, as one long woodblock print. It's never broken into rows, so that a distance across it
 // always stands for the same time.
 import markup
-import random
 import ./captions
 import ./measure { x_of }
 import ./performance { Performance }
@@ -10,37 +9,13 @@ import ./song { ticks_per_beat }
 import ./strip_captions
 import ./strip_stage
 import ./strip_staves
-
-const style: Html = embed "blocks/style.svg"
-const chorus_blocks: Html = embed "blocks/chorus.svg"
-const stage_blocks: Html = embed "blocks/stage.svg"
+import ./woodblocks
 
 const margin = 36
 const placard_width = 600
 
 // The viewer chooses the font, so this allows for the widest letter of a wide one.
 const title_letter_width = 56
-
-// A tile of slivers, where the grain of the wood took no ink.
-fn grain(seed: Int) -> Html {
-  var rng = random.new(seed), path = ""
-  for _ in 0..260 {
-    length = rng.between(6, 90)
-    (x, y) = (rng.below(997 - length), rng.between(2, 430))
-    path.add("M{x},{y} q{length / 2},{-rng.between(1, 2)} {length},0 Z")
-  }
-
-  """
-    <pattern id="grain" width="997" height="433" patternUnits="userSpaceOnUse">
-    <path class="paper" opacity="0.5" d="{path}"></path></pattern>
-
-    """
-}
-
-// The inks and the blocks, which the pages are printed from too.
-pub fn blocks(seed: Int) -> Html {
-  "{style}<defs>\n{chorus_blocks}{stage_blocks}{grain(seed)}</defs>\n"
-}
 
 // The last caption is pinned to the curtain.
 fn placard(night: Performance) -> Html {
@@ -70,7 +45,7 @@ pub fn draw(night: Performance) -> Text {
   page: Html = """
     <svg xmlns="http://www.w3.org/2000/svg" width="{width}" height="{height}" viewBox="0 0 {width} {height}">
     <title>{written.title}</title>
-    {blocks(written.seed)}<rect class="paper" width="{width}" height="{height}"></rect>
+    {woodblocks.for_print(:strip, written.seed)}<rect class="paper" width="{width}" height="{height}"></rect>
     <text class="title" x="66" y="91">{written.title}</text>
     <text class="remark" x="{80 + beat}" y="124">is {beat_time}, for the punctual and for the Broccoli alike.</text>
     <path class="line" stroke-width="2" d="M68,112 v12 v-6 h{beat} v-6 v12"></path>

@@ -198,7 +198,7 @@ test "the captions are printed" {
 
 test "every sign has a block" {
   sign = each(Sign.all)
-  expect stage_blocks.text().contains("id=\"detained-{sign.name}\"")
+  expect draw(staged("C")).contains("id=\"detained-{sign.name}\"")
 }
 
 test "every block that's printed has been cut" {
