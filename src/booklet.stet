@@ -1,7 +1,7 @@
 // The score again, as A4 pages to hand to the class.
 import markup
 import ./captions
-import ./lettering { Style }
+import ./page_lettering { Style }
 import ./measure
 import ./page_captions { Caption }
 import ./page_stage
@@ -51,9 +51,9 @@ pub fn Booklet.new(night: Performance) -> Booklet {
 // A long title is set smaller, and then squeezed.
 fn title(written: Song) -> Html {
   room = right - left - corner_width - 70
-  sizes = List.filled_by(largest_title - lettering.smallest, step => largest_title - step)
+  sizes = List.filled_by(largest_title - page_lettering.smallest, step => largest_title - step)
   size = sizes.first_where(each => Style.song_title.width(written.title, each) <= room)
-  Style.song_title.set(written.title, left + 24, top + 46, room, size else lettering.smallest)
+  Style.song_title.set(written.title, left + 24, top + 46, room, size else page_lettering.smallest)
 }
 
 fn Booklet.header(self, number: Int) -> Html {

@@ -1,6 +1,6 @@
 import ./helpers { Phrase, PlainNote, meaning_of, singable, staged, written_out }
 import ./helpers { barred, cut_short, echoed, staged_until }
-import ./reading { Element, Picture, Stroke }
+import ./pictures { Element, Picture, Stroke }
 import ./score
 import ./signs { Sign }
 

@@ -1,7 +1,7 @@
 // The foot of a page: a caption for each cue that it shows whole, in two columns.
 import markup
 import ./captions
-import ./lettering { Style }
+import ./page_lettering { Style }
 import ./paper { Spacing, left, right }
 import ./performance { Entrance }
 

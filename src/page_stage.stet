@@ -1,7 +1,7 @@
 // A page's share of the stage, with a number on each spotlight and figure.
 import markup
 import ./lanes { Span }
-import ./lettering { Style }
+import ./page_lettering { Style }
 import ./measure
 import ./pagination { Page }
 import ./paper { Spacing, left, right, x_on }

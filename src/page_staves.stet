@@ -2,7 +2,7 @@
 import markup
 import ./excerpt { Piece }
 import ./his_line
-import ./lettering { Style }
+import ./page_lettering { Style }
 import ./measure { x_of }
 import ./pagination { Page }
 import ./paper { left, right, x_on }

@@ -1,5 +1,5 @@
-// The score, as one long woodblock print. It's never broken into rows, so that a distance across it
-// always stands for the same time.
+// The score as the strip, which is one long woodblock print. It's never broken into rows, so that a
+// distance across it always stands for the same time. booklet.stet draws the same score as pages.
 import markup
 import ./captions
 import ./measure { x_of }
@@ -7,15 +7,13 @@ import ./performance { Performance }
 import ./procession
 import ./song { ticks_per_beat }
 import ./strip_captions
+import ./strip_lettering
 import ./strip_stage
 import ./strip_staves
 import ./woodblocks
 
 const margin = 36
 const placard_width = 600
-
-// The viewer chooses the font, so this allows for the widest letter of a wide one.
-const title_letter_width = 56
 
 // The last caption is pinned to the curtain.
 fn placard(night: Performance) -> Html {
@@ -32,7 +30,7 @@ pub fn draw(night: Performance) -> Text {
   written = night.song
   beat = x_of(ticks_per_beat) - x_of(0)
   beat_time = measure.describe(ticks_per_beat, written.tempo)
-  title_end = 100 + title_letter_width * written.title.char_count()
+  title_end = 100 + strip_lettering.title_width(written.title)
   right = max(
     max(x_of(night.end()) + 90, procession.curtain_x(written.curtain) + placard_width + 80),
     max(title_end, strip_captions.right_end(night)),
@@ -42,7 +40,7 @@ pub fn draw(night: Performance) -> Text {
   his = strip_staves.his(night.his_notes(), stage_bottom, margin, right)
   (foot, bottom) = strip_captions.draw(night, stage_bottom + strip_staves.his_height)
   (width, height) = (right + margin, bottom + margin)
-  page: Html = """
+  strip: Html = """
     <svg xmlns="http://www.w3.org/2000/svg" width="{width}" height="{height}" viewBox="0 0 {width} {height}">
     <title>{written.title}</title>
     {woodblocks.for_print(:strip, written.seed)}<rect class="paper" width="{width}" height="{height}"></rect>
@@ -55,5 +53,5 @@ pub fn draw(night: Performance) -> Text {
     </svg>
 
     """
-  page.xml()
+  strip.xml()
 }

@@ -1,6 +1,6 @@
 import ./helpers { Phrase, delayed, meaning_of, singable, staged, written_out }
 import ./helpers { barred, cut_short, echoed, staged_until }
-import ./reading { Element, Picture, Stroke }
+import ./pictures { Element, Picture, Stroke }
 import ./signs { Sign }
 import ./song { Accidental, Octave, Tempo }
 

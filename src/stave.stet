@@ -43,8 +43,9 @@ fn ledger_lines(height: Int) -> Text {
 }
 
 // Returns the accidental to write at each of a stave's notes. Every sharp and flat is written, and
-// so is a natural that comes after one at the same height. Bar lines make no difference, since his
-// stave has none.
+// so is a natural that comes after one at the same height. Bar lines make no difference, so his
+// notes read the same on the strip, where his stave has none, as on a page, where it has the
+// chorus's.
 pub fn accidentals(notes: [Note]) -> List<Accidental?> {
   var altered = Set<Int>(), written = List<Accidental?>()
   for note in notes {
@@ -82,19 +83,6 @@ pub fn Stave.note(self, note: Note, written: Accidental?, stem_end: Int) -> Html
     """
 }
 
-// The viewer chooses the font, so this is a generous guess at the width of a word's letter.
-table letter_width(letter: Char) -> Int {
-  '.' or ',' or '!' or '-' => 8
-  '\'' or '’'              => 8
-  'i' or 'j' or 'l' or 'I' => 8
-  'f' or 't'               => 8
-  'r' or 's' or 'z'        => 10
-  'm' or 'w' or 'M' or 'W' => 20
-  'a'..='z'                => 13
-  '\u{0}'..='\u{1fff}'     => 16
-  else                     => 20
-}
-
 const word_gap = 4
 
 // A syllable is centered on `x`, and may be as wide as `room`.
@@ -110,19 +98,6 @@ pub fn word_places(notes: [Note], left: Int, right: Int) -> List<WordPlace> {
     to = if index == placed.size - 1 { right - word_gap } else { (x + placed[index + 1].0) / 2 }
     text = syllable.text + if syllable.ends_word { "" } else { "-" }
     WordPlace { text, x, room: 2 * min(x - from, to - x) - word_gap }
-  })
-}
-
-// Writes the syllables with their baseline at `y`. One that might not have room is squeezed to fit,
-// since its note can't be moved.
-pub fn words(notes: [Note], y: Int, left: Int, right: Int) -> List<Html> {
-  word_places(notes, left, right).map(place => {
-    WordPlace { text, x, room } = place
-    if text.char_list().sum(letter_width) <= room {
-      "<text class='word' x='{x}' y='{y}'>{text}</text>\n"
-    } else {
-      "<text class='word' x='{x}' y='{y}' textLength='{room}' lengthAdjust='spacingAndGlyphs'>{text}</text>\n"
-    }
   })
 }
 

@@ -4,20 +4,18 @@ import ./captions
 import ./lanes { Span }
 import ./measure { x_of }
 import ./performance { Entrance, Performance }
+import ./strip_lettering { caption_width }
 
 const caption_height = 68
-
-// The viewer chooses the font, so this is a generous guess at the width of a caption's letter.
-const letter_width = 11
 
 // Each caption hangs under its cue's spotlight.
 fn caption_spans(night: Performance) -> List<Span> {
   texts = captions.for_entrances(night)
   List.filled_by(texts.size, index => {
     entrance = night.entrances[index]
-    letters = max(texts[index].char_count(), captions.heading(index + 1, entrance).char_count())
+    width = max(caption_width(texts[index]), caption_width(captions.heading(index + 1, entrance)))
     x = x_of(entrance.cue.start)
-    Span { left: x - 30, right: x + 40 + letter_width * letters }
+    Span { left: x - 30, right: x + 40 + width }
   })
 }
 

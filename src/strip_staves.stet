@@ -3,7 +3,8 @@ import markup
 import ./his_line
 import ./procession { chorus_stave }
 import ./song { Note, Song }
-import ./stave { Stave }
+import ./stave { Stave, WordPlace }
+import ./strip_lettering
 
 const chorus_top = 140
 pub const chorus_bottom = 464
@@ -13,6 +14,19 @@ const his_stave_bottom = 98
 const his_words_baseline = 186
 const his_lowest_stem = his_words_baseline - 18
 pub const his_height = 206
+
+// Writes the syllables with their baseline at `y`. One that might not have room is squeezed to fit,
+// since its note can't be moved.
+fn words(notes: [Note], y: Int, left: Int, right: Int) -> List<Html> {
+  stave.word_places(notes, left, right).map(place => {
+    WordPlace { text, x, room } = place
+    if strip_lettering.syllable_width(text) <= room {
+      "<text class='word' x='{x}' y='{y}'>{text}</text>\n"
+    } else {
+      "<text class='word' x='{x}' y='{y}' textLength='{room}' lengthAdjust='spacingAndGlyphs'>{text}</text>\n"
+    }
+  })
+}
 
 // Draws the procession between the x positions `left` and `right`.
 pub fn chorus(written: Song, left: Int, right: Int) -> Html {
@@ -24,7 +38,7 @@ pub fn chorus(written: Song, left: Int, right: Int) -> Html {
     parts.push(chorus_stave.note(note, accidentals[index], procession.pole_end))
   }
 
-  parts.append(stave.words(written.notes, procession.words_baseline, left, edge))
+  parts.append(words(written.notes, procession.words_baseline, left, edge))
   for index, vegetable in procession.cast(written.notes.size, written.seed) {
     parts.push(vegetable.draw(written.notes[index].start))
   }
@@ -44,6 +58,6 @@ pub fn his(sung: [Note], top: Int, left: Int, right: Int) -> Html {
     on.note(note, accidentals[index], his_line.stem_end(on, note, top + his_lowest_stem))
   })
 
-  words = stave.words(sung, top + his_words_baseline, left, right)
+  words = words(sung, top + his_words_baseline, left, right)
   "{on.lines(left, right)}{his_line.in_green(notes, words)}"
 }

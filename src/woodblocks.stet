@@ -2,7 +2,7 @@
 // blocks/.
 import markup
 import random
-import ./lettering
+import ./page_lettering
 import ./signs { Sign }
 
 pub type Print = strip | page
@@ -27,7 +27,7 @@ fn signpost_words(print: Print) -> Html {
       <text x="3" y="-75" font-size="12" font-weight="bold" text-anchor="middle" color="#f0e4c8">AUDIENCE</text>
       """
     :page => """
-      <text x="3" y="-72" font-size="{lettering.smallest}" lengthAdjust="spacingAndGlyphs" textLength="68" font-weight="bold" text-anchor="middle" color="#f0e4c8">AUDIENCE</text>
+      <text x="3" y="-72" font-size="{page_lettering.smallest}" lengthAdjust="spacingAndGlyphs" textLength="68" font-weight="bold" text-anchor="middle" color="#f0e4c8">AUDIENCE</text>
       """
   }
 }
@@ -38,7 +38,7 @@ fn tree_words(print: Print) -> Html {
       <text y="-87" font-size="15" font-weight="bold" text-anchor="middle">TREE 2</text>
       """
     :page => """
-      <text y="-85" font-size="{lettering.smallest}" lengthAdjust="spacingAndGlyphs" textLength="60" font-weight="bold" text-anchor="middle">TREE 2</text>
+      <text y="-85" font-size="{page_lettering.smallest}" lengthAdjust="spacingAndGlyphs" textLength="60" font-weight="bold" text-anchor="middle">TREE 2</text>
       """
   }
 }

@@ -22,7 +22,7 @@ pub table Style | anchor: Str | weight: Str | slant: Str {
 }
 
 // Roughly how wide a letter is in a book font, in hundredths of the font's size.
-table letter_width(letter: Char) -> Int {
+table letter_hundredths(letter: Char) -> Int {
   ' ' or '.' or ',' or ':' or ';'  => 27
   '\'' or '’' or 'i' or 'j' or 'l' => 28
   'f' or 't' or 'r' or 'I'         => 34
@@ -39,7 +39,7 @@ table letter_width(letter: Char) -> Int {
 
 // The width that the text takes when it has room. A viewer shows a run of spaces as one.
 pub fn Style.width(self, text: Str, size: FontSize = smallest) -> Int {
-  hundredths = text.words().list().join(" ").char_list().sum(letter_width)
+  hundredths = text.words().list().join(" ").char_list().sum(letter_hundredths)
   (hundredths * size * if @weight == "bold" { 108 } else { 100 }).ceil_div(100 * 100)
 }
 

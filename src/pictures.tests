@@ -1,4 +1,4 @@
-// Reads a finished score as a viewer would, knowing nothing of how it was drawn.
+// Looks at a finished score or page as a viewer would, knowing nothing of how it was drawn.
 import ./helpers { PlainNote }
 
 pub data Element {
