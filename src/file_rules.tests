@@ -2,6 +2,12 @@
 import server/scenarios { CommandResult, read_file, read_file_bytes, run_command, write_file }
 
 const short_song = "tempo: 104\n[? C D E ] F G -\n"
+const seven_hours = "tempo: 30\nC" + " -".repeat(13_000)
+
+const too_long = CommandResult {
+  exit_code: 1,
+  stderr: "broccoli: the song is too long for a WAV file, which holds under 7 hours\n",
+}
 
 // The score and the sound.
 
@@ -11,19 +17,16 @@ test "--sound saves a WAV file, but never over the song" with scenarios {
     expect read_file_bytes("out.wav")?.size == 44 + 4 * (220_500 + 66_150)
 
     refused = refusal("--sound would overwrite the song")
-    expect run_command("perform song --sound ./song") == refused
-    expect run_command("perform - --sound song", input: scale) == refused
-    expect read_file("song") == scale
+    expect run_refused("perform song --sound ./song") == refused
+    expect run_refused("perform - --sound song", input: scale) == refused
   })
 }
 
 test "--score saves an SVG file, and nothing overwrites it or the song" with scenarios {
   with_tool(() => {
-    expect run_command("perform song --score song")
-      == CommandResult { exit_code: 2, stderr: "broccoli: --score would overwrite the song\n" }
-    expect run_command("perform song --score out --sound ./out")
-      == CommandResult { exit_code: 2, stderr: "broccoli: --sound would overwrite the score\n" }
-    expect read_file("song") == scale and read_file("out") is none
+    expect run_refused("perform song --score song") == refusal("--score would overwrite the song")
+    expect run_refused("perform song --score out --sound ./out")
+      == refusal("--sound would overwrite the score")
     expect run_command("perform song --score out").exit_code == 0
     expect read_file("out")?.starts_with("<svg ") == true
   })
@@ -32,20 +35,10 @@ test "--score saves an SVG file, and nothing overwrites it or the song" with sce
 test "a song that's altered on its way in isn't replaced by its score" with scenarios {
   with_tool(() => {
     write_file("a.song", short_song)
-    expect run_command("perform - --score a.song", input: short_song.replace("104", "90"))
+    expect run_refused("perform - --score a.song", input: short_song.replace("104", "90"))
       == refusal("--score would overwrite a file that isn't a score")
-    expect read_file("a.song") == short_song
     expect run_command("perform a.song").stdout
       .starts_with("A Song for Vegetables\nThe chorus sings for 6 beats (3.46 s).\n")
-  })
-}
-
-test "a draft isn't replaced by another song's sound, and no score is saved" with scenarios {
-  with_tool(() => {
-    write_file("draft.song", draft)
-    expect run_command("perform song --score new.svg --sound draft.song")
-      == refusal("--sound would overwrite a file that isn't a sound")
-    expect read_file("draft.song") == draft and read_file("new.svg") is none
   })
 }
 
@@ -55,8 +48,9 @@ test "both outputs replace only their own kind, or nothing at all changes" with 
   with_tool(() => {
     if at_score.contents is some(text) { write_file("old.svg", text) }
     if at_sound.contents is some(text) { write_file("old.wav", text) }
-    ended = run_command("perform - --score old.svg --sound old.wav", input: tune)
+    command = "perform - --score old.svg --sound old.wav"
     if at_score.takes_score and at_sound.takes_sound {
+      ended = run_command(command, input: tune)
       expect ended.exit_code == 0
       expect ended == run_command("perform - --score new.svg --sound new.wav", input: tune)
       expect read_file_bytes("old.svg") == read_file_bytes("new.svg")
@@ -68,8 +62,8 @@ test "both outputs replace only their own kind, or nothing at all changes" with 
         ("--score", "score")
       }
 
-      expect ended == refusal("{option} would overwrite a file that isn't a {kind}")
-      expect read_file("old.svg") == at_score.contents and read_file("old.wav") == at_sound.contents
+      expect run_refused(command, input: tune)
+        == refusal("{option} would overwrite a file that isn't a {kind}")
     }
   })
 }
@@ -82,15 +76,7 @@ test "a sound that's refused leaves the old score" with scenarios {
   with_tool(() => {
     write_file("a.song", "[? C D E ] F G -\n")
     write_file("old.svg", "")
-    expect run_command("perform a.song --score old.svg --sound {sound}") == refusal(message)
-    expect read_file("old.svg") == ""
-  })
-}
-
-test "no score is saved if the sound's folder is missing" with scenarios {
-  with_tool(() => {
-    expect run_command("perform song --score out.svg --sound nowhere/out.wav").exit_code == 2
-    expect read_file("out.svg") is none
+    expect run_refused("perform a.song --score old.svg --sound {sound}") == refusal(message)
   })
 }
 
@@ -119,11 +105,8 @@ test "a page replaces only what a score may, or nothing at all changes" with sce
       expect run_command("perform - --pages out", input: two_pages).exit_code == 0
       expect has_page(1, 2) and has_page(2, 2)
     } else {
-      expect run_command("perform - --pages out --score new.svg --sound new.wav", input: two_pages)
+      expect run_refused("perform - --pages out --score new.svg --sound new.wav", input: two_pages)
         == refusal("--pages would overwrite a file that isn't a score")
-      expect read_file("out/page-001.svg") == old_page and read_file("out/page-003.svg") == old_page
-      expect read_file("out/page-002.svg") == occupant.contents
-      expect read_file("new.svg") is none and read_file("new.wav") is none
     }
   })
 }
@@ -132,9 +115,8 @@ test "the song is named if a page would replace it, however it comes in" with sc
   with_tool(() => {
     write_file("out/page-001.svg", draft)
     write_file("out/page-002.svg", two_pages)
-    expect run_command("perform {each("-", "out/page-002.svg")} --pages out", input: two_pages)
+    expect run_refused("perform {each("-", "out/page-002.svg")} --pages out", input: two_pages)
       == refusal("--pages would overwrite the song")
-    expect read_file("out/page-002.svg") == two_pages
   })
 }
 
@@ -145,18 +127,15 @@ test "no other output may have a page's name in the folder" with scenarios {
   with_tool(() => {
     write_file("out/cover.svg", old_page)
     output = "{folder.trim_chars(ascii_set("./"))}/{name}"
-    expect run_command("perform song --pages {folder} {option} {output}")
+    expect run_refused("perform song --pages {folder} {option} {output}")
       == refusal("--pages would overwrite another output")
-    expect read_file(output) is none and read_file("out/page-001.svg") is none
-    expect read_file("out/cover.svg") == old_page
   })
 }
 
 test "nothing is saved if the pages' folder is a file" with scenarios {
   with_tool(() => {
-    expect run_command("perform song --score new.svg --pages {each("song", "song/out")}").exit_code
+    expect run_refused("perform song --score new.svg --pages {each("song", "song/out")}").exit_code
       == 2
-    expect read_file("song") == scale and read_file("new.svg") is none
   })
 }
 
@@ -168,10 +147,9 @@ test "a run saves every output, or is refused and changes nothing at all" with s
   folder = each("", "out", "new/class")
   is_too_long = each(false, true)
   with_old_evening(() => {
-    if is_too_long { write_file("new.song", "tempo: 30\nC" + " -".repeat(13_000)) }
-    before = whole_disk()
+    if is_too_long { write_file("new.song", seven_hours) }
     pages = if folder == "" { "" } else { " --pages {folder}" }
-    ended = run_command("perform new.song --score {score} --sound {sound}{pages}")
+    command = "perform new.song --score {score} --sound {sound}{pages}"
     has_places = [score, sound].all(name => match name {
       "h.svg" | "h.wav" | "both" | "./both" => true
       "new/a" | "new/b" | "new/class/a" | "new/class/c" => folder == "new/class"
@@ -179,13 +157,14 @@ test "a run saves every output, or is refused and changes nothing at all" with s
     })
 
     if has_places and (score, sound) != ("both", "./both") and not is_too_long {
-      expect ended.exit_code == 0 and read_file(score)?.ends_with("</svg>\n") == true
+      expect run_command(command).exit_code == 0 and read_file(score)?.ends_with("</svg>\n") == true
       expect read_file(score) != old_page
       expect read_file_bytes(sound.trim_prefix("./"))?.size == one_beat_bytes
       expect folder == "" or read_file("{folder}/page-001.svg")?.contains(">Page 1 of 1<") == true
     } else {
+      ended = run_refused(command)
       expect ended.exit_code == if ended.stderr.contains("too long") { 1 } else { 2 }
-      expect ended.stdout == "" and whole_disk() == before
+      expect ended.stdout == ""
     }
   })
 }
@@ -193,17 +172,12 @@ test "a run saves every output, or is refused and changes nothing at all" with s
 test "the song that's performed is named, whatever the other output would replace" with scenarios {
   with_tool(() => {
     write_file("draft", draft)
-    expect run_command("perform song --score draft --sound song")
+    expect run_refused("perform song --score draft --sound song")
       == refusal("--sound would overwrite the song")
   })
 }
 
 test "the other outputs' refusals come first, and leave the folder alone" with scenarios {
-  too_long = CommandResult {
-    exit_code: 1,
-    stderr: "broccoli: the song is too long for a WAV file, which holds under 7 hours\n",
-  }
-
   (arguments, expected) = each(
     ("song --sound song", refusal("--sound would overwrite the song")),
     ("song --score long", refusal("--score would overwrite a file that isn't a score")),
@@ -214,21 +188,14 @@ test "the other outputs' refusals come first, and leave the folder alone" with s
   )
   first_page = each(old_page, draft)
   with_tool(() => {
-    write_file("long", "tempo: 30\nC" + " -".repeat(13_000))
+    write_file("long", seven_hours)
     write_file("out/page-001.svg", first_page)
     write_file("out/page-999.svg", old_page)
-    expect run_command("perform {arguments} --pages out") == expected
-    expect read_file("out/page-001.svg") == first_page and read_file("out/page-999.svg") == old_page
-    expect read_file("out/both") is none
+    expect run_refused("perform {arguments} --pages out") == expected
   })
 }
 
 test "a run with several faults is refused for the one that comes first" with scenarios {
-  too_long = CommandResult {
-    exit_code: 1,
-    stderr: "broccoli: the song is too long for a WAV file, which holds under 7 hours\n",
-  }
-
   no_folder = refusal("\"nope/a\": no such file or folder")
   bad_page = refusal("--pages would overwrite a file that isn't a score")
   (arguments, expected) = each(
@@ -246,9 +213,8 @@ test "a run with several faults is refused for the one that comes first" with sc
     ("long --score nope/a --sound b --pages out", too_long),
   )
   with_tool(() => {
-    write_file("long", "tempo: 30\nC" + " -".repeat(13_000))
+    write_file("long", seven_hours)
     write_file("out/page-001.svg", draft)
-    before = whole_disk()
-    expect run_command("perform {arguments}") == expected and whole_disk() == before
+    expect run_refused("perform {arguments}") == expected
   })
 }

@@ -77,6 +77,14 @@ fn refusal(message: Str) -> CommandResult {
   CommandResult { exit_code: 2, stderr: "broccoli: {message}\n" }
 }
 
+// Runs a command that should be refused, and expects it to leave the whole disk as it was.
+fn run_refused(arguments: Str, input: [u8] = []) -> CommandResult {
+  before = whole_disk()
+  ended = run_command(arguments, input)
+  expect whole_disk() == before
+  ended
+}
+
 // The commands and the report.
 
 test "signs lists each sign with its range" with scenarios {
@@ -395,12 +403,10 @@ test "a refused curtain prints no report, and saves and removes nothing" with sc
   )
   with_tool(() => {
     write_file("out/page-009.svg", old_page)
-    expect run_command(
+    expect run_refused(
       "perform - --curtain {bar} --score a.svg --sound a.wav --pages out",
       input: song,
     ) == refusal(message)
-    for name in ["a.svg", "a.wav", "out/page-001.svg"] { expect read_file(name) is none }
-    expect read_file("out/page-009.svg") == old_page
   })
 }
 
@@ -411,7 +417,7 @@ test "a mistake is refused wherever it is, and the whole song is kept safe" with
     ended = run_command("perform - --curtain {each(2, 9)}", input: song)
     expect ended == run_command("perform -", input: song)
     expect ended.exit_code == 1 and ended.stdout == "" and ended.stderr.contains("line 2")
-    expect run_command("perform song --curtain 1 --score song")
+    expect run_refused("perform song --curtain 1 --score song")
       == refusal("--score would overwrite the song")
   })
 }
