@@ -15,13 +15,9 @@ fn texts(picture: Picture, class: Str) -> List<Text> {
   picture.of_class(class).map(element => element.text)
 }
 
-fn whole_number(element: Element, attribute: Str) -> Int {
-  element.get(attribute).to_int() else panic("{attribute} is a whole number")
-}
-
 // The room that a text takes, with a little to spare above and below its letters.
 fn box_of(text: Element) -> Stroke {
-  (width, size) = (whole_number(text, "textLength"), whole_number(text, "font-size"))
+  (width, size) = (text.number("textLength"), text.number("font-size"))
   anchors = ["start", "middle", "end"]
   from = text.x() - width * (anchors.find(text.get("text-anchor")) else panic("it's anchored")) / 2
   Stroke {
@@ -36,7 +32,7 @@ fn box_of(text: Element) -> Stroke {
 fn expect_tidy(picture: Picture) {
   frame = picture.of_class("line").last_where(each => each.name == "rect") else panic("it's framed")
   (frame_right, frame_bottom) =
-    (frame.x() + whole_number(frame, "width"), frame.y() + whole_number(frame, "height"))
+    (frame.x() + frame.number("width"), frame.y() + frame.number("height"))
   expect frame.x() - 3 >= -56 + 88 and frame_right + 3 <= -56 + 2613 - 88
   expect frame.y() - 3 >= -33 + 88 and frame_bottom + 3 <= -33 + 1848 - 88
   expect ((frame.y() + 33) - (1848 - 33 - frame_bottom)).abs() <= 1  // It's in the middle.
@@ -44,7 +40,7 @@ fn expect_tidy(picture: Picture) {
   var boxes = List<Stroke>()
   for text in picture.elements.filter(each => each.name == "text") {
     box = box_of(text)
-    expect whole_number(text, "font-size") * 720 >= 8 * 88 * 254 / 10
+    expect text.number("font-size") * 720 >= 8 * 88 * 254 / 10
     expect frame.x() < box.left <= box.right < frame_right
     expect frame.y() < box.top and box.bottom < frame_bottom
     expect boxes.all(
@@ -59,7 +55,7 @@ fn expect_tidy(picture: Picture) {
 
 test "a page is a white sheet of A4, on which a beat's 88 units are 10 mm" {
   svg = Booklet(staged("C")).draw(1)
-  sheet = Picture(svg).elements[0]
+  sheet = Picture(svg).paper()
   expect svg.starts_with("<svg ") and svg.contains(".paper \{ fill: #ffffff }")
   expect (sheet.get("width"), sheet.get("height")) == ("297mm", "210mm")
   expect sheet.get("viewBox") == "-56 -33 {F64(297 * 88) / 10.0} {210 * 88 / 10}"
@@ -96,7 +92,7 @@ fn numbered(picture: Picture, block: Str) -> Map<Int, Int> {
     [badge] = picture.of_class("cue_number")
         .filter(each => each.x() == x and y - 140 < each.y() < y)
       else panic("it carries one number")
-    (badge.text.to_int() else panic("it's a number"), x)
+    (pictures.number(badge.text), x)
   })
 }
 
@@ -174,11 +170,11 @@ test "the words that are cut in the blocks are 8 points too" {
 // The ticks at which a stave's ties begin, and those at which they end. One that comes from off the
 // page begins before tick 0.
 fn ties(picture: Picture, stave: Size) -> (List<Int>, List<Int>) {
-  stage_y = picture.of_class("ink")[0].y()
+  stage_top = picture.stage_top()
   ends = picture.of_class("tie").filter_map(tie => {
     steps = tie.get("d").trim_prefix("M").replace(",", " ").words().map(step => step.to_int())
     [some(from), some(y), _, _, some(to), ..] = steps else panic("it's a curve")
-    if (tie.y() + y < stage_y) == (stave == 0) {
+    if (tie.y() + y < stage_top) == (stave == 0) {
       ((from - 192).floor_div(44), (to - 188) / 44)
     } else {
       none
@@ -197,9 +193,9 @@ fn shaded_ticks(picture: Picture) -> Int {
     return 0
   }
 
-  width = whole_number(shade, "width")
+  width = shade.number("width")
   expect shade.x() == 160 and marks == [160 + width, 160 + width]
-  expect picture.places("clef").all(clef => 0 < clef.1 - shade.y() < whole_number(shade, "height"))
+  expect picture.places("clef").all(clef => 0 < clef.1 - shade.y() < shade.number("height"))
   width / 44
 }
 
@@ -279,13 +275,10 @@ test "both staves have clefs, bar lines and bar numbers, even after the curtain"
   pages = drawn("C D | {"E ".repeat(27)} | F | G [@ {"A ".repeat(12)}]")
   stave = each(0, 1)
   bars = pages.map(page => {
-    bottom_line = page.places("clef")[stave].1
-    lines = page.of_class("line")
-      .flat_map(path => path.strokes())
-      .filter(stroke => (stroke.top, stroke.bottom) == (bottom_line - 48, bottom_line))
+    bottom_line = page.bottom_line(stave)
     names = page.of_class("bar_number").filter(name => name.y() == bottom_line - 85)
     (
-      lines.map(line => (line.left - 160) / 88),
+      page.bar_lines_on(stave).map(line => (line.left - 160) / 88),
       names.map(name => ((name.x() - 182) / 88, name.text)),
     )
   })

@@ -9,13 +9,19 @@ pub data Element {
   parent: Size?,
 }
 
-fn number(text: Str) -> Int { text.to_int() else panic("{text} isn't a whole number") }
+pub fn number(text: Str) -> Int { text.to_int() else panic("{text} isn't a whole number") }
 
 pub fn Element.get(self, attribute: Str) -> Str { @attributes.get(attribute) else "" }
 
-pub fn Element.x(self) -> Int { @origin.0 + number(@attributes.get("x") else "0") }
+// The attribute as a whole number. It has to be there, unless `if_missing` is given.
+pub fn Element.number(self, attribute: Str, if_missing: Int? = none) -> Int {
+  if @attributes.get(attribute) is some(text) { return number(text) }
+  if_missing else panic("{@name} has no {attribute}")
+}
 
-pub fn Element.y(self) -> Int { @origin.1 + number(@attributes.get("y") else "0") }
+pub fn Element.x(self) -> Int { @origin.0 + @number("x", if_missing: 0) }
+
+pub fn Element.y(self) -> Int { @origin.1 + @number("y", if_missing: 0) }
 
 fn point(text: Str) -> (Int, Int) {
   (x, some(y)) = text.cut(',') else panic("{text} isn't a point")
@@ -59,6 +65,9 @@ pub fn Picture.new(svg: Str) -> Picture {
   Picture { elements }
 }
 
+// The outermost element, which gives the size.
+pub fn Picture.paper(self) -> read Element { @elements[0] }
+
 pub fn Picture.of_class(self, class: Str) -> List<Element> {
   @elements.filter(element => element.get("class") == class)
 }
@@ -67,6 +76,12 @@ pub fn Picture.of_class(self, class: Str) -> List<Element> {
 pub fn Picture.places(self, block: Str) -> List<(Int, Int)> {
   @elements.filter(use => use.get("href").starts_with("#{block}")).map(use => (use.x(), use.y()))
 }
+
+// The stage is between the staves, and each stave's notes and words are on its own side.
+pub fn Picture.stage_top(self) -> Int { @of_class("ink")[0].y() }
+
+// The height of a stave's bottom line, where the chorus's stave is 0 and his is 1.
+pub fn Picture.bottom_line(self, stave: Size) -> Int { @places("clef")[stave].1 }
 
 // A straight stroke, from its top left to its bottom right.
 pub data Stroke { left: Int, top: Int, right: Int, bottom: Int }
@@ -100,26 +115,30 @@ pub fn Element.strokes(self) -> List<Stroke> {
   strokes
 }
 
+// Finds every line that's as tall as a stave.
+pub fn Picture.bar_lines(self) -> List<Stroke> {
+  @of_class("line").flat_map(path => path.strokes()).filter(line => line.bottom - line.top == 48)
+}
+
+pub fn Picture.bar_lines_on(self, stave: Size) -> List<Stroke> {
+  bottom_line = @bottom_line(stave)
+  @bar_lines().filter(line => line.bottom == bottom_line)
+}
+
 // The first beat is at 190, and half a beat is 44.
 fn tick_at(x: Int) -> Int {
   expect (x - 190) % 44 == 0
   (x - 190) / 44
 }
 
-// Reads the notes of a stave, where the chorus's is 0 and his is 1. As in any music, an accidental
-// holds for its line or space until the next bar line, or until there's another.
+// Reads the notes of a stave. As in any music, an accidental holds for its line or space until the
+// next bar line, or until there's another.
 pub fn Picture.notes(self, stave: Size) -> List<PlainNote> {
-  clefs = @places("clef")
-  bottom_line = clefs[stave].1
-
-  // The stage is between the two, and each stave's notes and words are on its own side.
-  stage_top = @of_class("ink")[0].y()
+  (bottom_line, stage_top) = (@bottom_line(stave), @stage_top())
   words = (@of_class("word") + @of_class("syllable")).filter(
     word => (word.y() < stage_top) == (stave == 0)
   )
-  bar_lines = @of_class("line")
-    .flat_map(path => path.strokes())
-    .filter(stroke => (stroke.top, stroke.bottom) == (bottom_line - 48, bottom_line))
+  bar_lines = @bar_lines_on(stave)
   var notes = List<PlainNote>(), in_force = Map<(Int, Int), Int>()
   for index, head in @elements {
     if head.get("class") != "note" or (head.y() < stage_top) != (stave == 0) { continue }

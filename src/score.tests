@@ -1,4 +1,4 @@
-import ./helpers { Phrase, delayed, meaning_of, singable, staged, written_out }
+import ./helpers { Phrase, meaning_of, singable, staged, written_out }
 import ./helpers { barred, cut_short, echoed, staged_until }
 import ./pictures { Element, Picture, Stroke }
 import ./signs { Sign }
@@ -10,13 +10,11 @@ fn places(picture: Str, block: Str) -> List<(Int, Int)> { Picture(picture).place
 test "both staves read back as they're sung, and are on the paper" (phrases: List<Phrase>) {
   (night, tune) = (staged(written_out(singable(phrases))), meaning_of(phrases))
   picture = Picture(draw(night))
-  sung = List
-    .filled_by(tune.cues.size, index => delayed(tune.cues[index].line, night.entrances[index].late))
-    .flat_map(line => line)
+  sung = echoed(tune, night)
   expect picture.notes(0) == tune.notes
   expect picture.notes(1) == sung
 
-  width = picture.elements[0].get("width").to_int() else panic("the paper has a width")
+  width = picture.paper().number("width")
   expect (tune.notes + sung).all(note => 190 + 44 * (note.start + note.length) < width - margin)
 }
 
@@ -164,19 +162,15 @@ test "his stave has every note, on the paper even after the curtain" {
 
 test "the whole print is shown, at its own scale" (phrases: List<Phrase>) {
   picture = Picture(draw(staged(written_out(singable(phrases)))))
-  paper = picture.elements[0]
+  paper = picture.paper()
   expect paper.get("viewBox") == "0 0 {paper.get("width")} {paper.get("height")}"
-  (some(width), some(height)) =
-    (paper.get("width").to_int(), paper.get("height").to_int()) else panic("the paper has a size")
+  (width, height) = (paper.number("width"), paper.number("height"))
   expect picture.elements.all(each => 0 <= each.x() < width and 0 <= each.y() < height)
 }
 
 test "bar lines, vegetables and the curtain keep to the chorus's time" {
   picture = Picture(draw(staged("C D | E - FG")))
-  bar_lines = picture.of_class("line")
-    .flat_map(path => path.strokes())
-    .filter(stroke => stroke.bottom - stroke.top == 48)
-  expect bar_lines.map(line => line.left + 30) == [366, 630]
+  expect picture.bar_lines().map(line => line.left + 30) == [366, 630]
   expect picture.places("chorus-").map(place => place.0 + 38) == [190, 278, 366, 542, 586]
   expect picture.elements.first_where(each => each.get("id") == "curtain")?.x() == 630 - 14
 }
@@ -273,7 +267,7 @@ test "a syllable is printed with a hyphen just if one was typed straight after i
 test "long words on half beats aren't printed over each other" {
   // Each is 60 wide in Liberation Serif, and their notes are 44 apart.
   words = Picture(draw(staged("CD\nwords: brought through"))).of_class("word")
-  expect words.map(word => word.get("textLength").to_int() else 60).sum() / 2 < 44
+  expect words.map(word => word.number("textLength", if_missing: 60)).sum() / 2 < 44
 }
 
 // The widths were measured in a browser, in DejaVu Serif, which is a wide font. A Japanese letter
@@ -297,7 +291,7 @@ table Word   | text: Str               | width: Int {
 
 fn printed_width(printed: Element) -> Int {
   word = Word.all.first_where(each => each.text == printed.text) else panic("it's a listed word")
-  printed.get("textLength").to_int() else word.width
+  printed.number("textLength", if_missing: word.width)
 }
 
 test "every word is clear of the next, of the frame and of the curtain" (
@@ -307,10 +301,10 @@ test "every word is clear of the next, of the frame and of the curtain" (
   beats = [first] + more
   lyrics = beats.map(((one, other)) => "{one?.text else "_"} {other?.text else "_"}").join(" ")
   picture = Picture(draw(staged("[@ {"CD ".repeat(beats.size)}]\nwords: {lyrics}")))
-  paper_width = picture.elements[0].get("width").to_int() else panic("the paper has a width")
+  paper_width = picture.paper().number("width")
   curtain = picture.elements.first_where(each => each.get("id") == "curtain") else panic("it falls")
   is_his = each(false, true)
-  stage_top = picture.of_class("ink")[0].y()
+  stage_top = picture.stage_top()
   var clear_from = margin + 4
   for word in picture.of_class("word").filter(word => (word.y() > stage_top) == is_his) {
     half = printed_width(word).ceil_div(2)
@@ -328,7 +322,7 @@ test "a word that has room keeps its own width" {
 test "a title of the widest letters is inside the frame" (letters: u8) {
   // In DejaVu Serif a W of the title is 52 wide, and there's 4 between letters.
   picture = Picture(draw(staged("title: {"W".repeat(letters)}\nC")))
-  paper_width = picture.elements[0].get("width").to_int() else panic("the paper has a width")
+  paper_width = picture.paper().number("width")
   expect picture.of_class("title")[0].x() + 56 * Int(letters) < paper_width - margin - 4
 }
 
