@@ -2,6 +2,15 @@
 # Tries the built program, $PROGRAM, in an empty folder.
 set -eu
 
+# Expects the exit code that's given first, from the arguments that follow it.
+exits_with() {
+  expected=$1
+  shift
+  code=0
+  "$PROGRAM" "$@" 2> err || code=$?
+  test "$code" = "$expected"
+}
+
 "$PROGRAM" signs | grep -q 'stuck in the door'
 
 # The same song gives the same files, and a second run replaces the first run's.
@@ -36,21 +45,15 @@ done
 
 # The song is safe under any name.
 ln -s harvest.song link
-code=0
-"$PROGRAM" perform - --sound link < harvest.song 2> err || code=$?
-test "$code" = 2
-code=0
-"$PROGRAM" perform harvest.song --sound /dev/stdout >> harvest.song 2> err || code=$?
-test "$code" = 2
+exits_with 2 perform - --sound link < harvest.song
+exits_with 2 perform harvest.song --sound /dev/stdout >> harvest.song
 "$PROGRAM" example | cmp - harvest.song
 
 # So is any other song, even through a stream that's appended to it.
 ln harvest.song twin
 for kind in score sound; do
   for name in harvest.song link twin /dev/stdout /dev/fd/1 screen /dev/fd/3; do
-    code=0
-    "$PROGRAM" perform short.song "--$kind" "$name" >> harvest.song 3>> harvest.song 2> err || code=$?
-    test "$code" = 2
+    exits_with 2 perform short.song "--$kind" "$name" >> harvest.song 3>> harvest.song
     echo "broccoli: --$kind would overwrite a file that isn't a $kind" | cmp - err
     "$PROGRAM" example | cmp - harvest.song
   done
@@ -82,9 +85,7 @@ done
 # A very long song has a score, and is refused a sound that no WAV file could hold.
 yes '[~ C D EF G ] [# A - . B ] C C C C' | head -n 5000 > long.song
 "$PROGRAM" perform long.song --score long.svg | grep -q 'Notes due: 35000. Notes sung: 35000.'
-code=0
-"$PROGRAM" perform long.song --sound long.wav 2> err || code=$?
-test "$code" = 1
+exits_with 1 perform long.song --sound long.wav
 grep -q 'too long for a WAV file' err
 test ! -e long.wav
 
