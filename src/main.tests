@@ -4,6 +4,8 @@
 import server/scenarios { CommandResult, main_host, read_file, read_file_bytes, run_command }
 import server/scenarios { write_file }
 
+const readme: Str = embed "../README.md"
+
 const scale = "title: Scale\ntempo: 120\nC | C [? C D E | F G A ] B C'\n"
 const draft = "title: Not Finished\n[~ C D H\n"
 const one_beat = "tempo: 240\n[? C ]\n"
@@ -129,6 +131,20 @@ test "perform reports on a song from a file or from standard input" with scenari
   with_tool(() => {
     expect run_command("perform song") == CommandResult { stdout: expected }
     expect run_command("perform -", input: scale) == CommandResult { stdout: expected }
+  })
+}
+
+test "README.md's first song gives the report that it shows" with scenarios {
+  // Its examples are indented.
+  shown = readme.replace("\n    ", "\n")
+  (_, some(rest)) = shown.cut_text("\ntitle:") else panic("it has a song")
+  song = "title:{rest.cut_text("Then perform it:").0}"
+  command = "perform coming.song --score coming.svg --sound coming.wav"
+  with_tool(() => {
+    write_file("coming.song", song)
+    ended = run_command(command)
+    expect ended.exit_code == 0 and shown.contains("\n./broccoli {command}\n")
+    expect shown.contains("this report:\n\n{ended.stdout}\nThe score")
   })
 }
 
