@@ -6,7 +6,7 @@ import ./measure { x_of }
 import ./performance { Performance }
 import ./procession
 import ./song { ticks_per_beat }
-import ./strip_captions
+import ./strip_captions { Captions }
 import ./strip_lettering
 import ./strip_stage
 import ./strip_staves
@@ -31,14 +31,15 @@ pub fn draw(night: Performance) -> Text {
   beat = x_of(ticks_per_beat) - x_of(0)
   beat_time = measure.describe(ticks_per_beat, written.tempo)
   title_end = 100 + strip_lettering.title_width(written.title)
+  cue_captions = Captions(night)
   right = max(
     max(x_of(night.end()) + 90, procession.curtain_x(written.curtain) + placard_width + 80),
-    max(title_end, strip_captions.right_end(night)),
+    max(title_end, cue_captions.right_end()),
   )
 
   (dark_stage, stage_bottom) = strip_stage.draw(night, strip_staves.chorus_bottom, margin, right)
   his = strip_staves.his(night.his_notes(), stage_bottom, margin, right)
-  (foot, bottom) = strip_captions.draw(night, stage_bottom + strip_staves.his_height)
+  (foot, bottom) = cue_captions.draw(stage_bottom + strip_staves.his_height)
   (width, height) = (right + margin, bottom + margin)
   strip: Html = """
     <svg xmlns="http://www.w3.org/2000/svg" width="{width}" height="{height}" viewBox="0 0 {width} {height}">

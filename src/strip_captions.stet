@@ -8,21 +8,24 @@ import ./strip_lettering { caption_width }
 
 const caption_height = 68
 
+// Each entrance's caption, and the room that it takes.
+pub type Captions { entrances: [Entrance], texts: List<Text>, spans: List<Span> }
+
 // Each caption hangs under its cue's spotlight.
-fn caption_spans(night: Performance) -> List<Span> {
+pub fn Captions.new(night: Performance) -> Captions {
   texts = captions.for_entrances(night)
-  List.filled_by(texts.size, index => {
+  spans = List.filled_by(texts.size, index => {
     entrance = night.entrances[index]
     width = max(caption_width(texts[index]), caption_width(captions.heading(index + 1, entrance)))
     x = x_of(entrance.cue.start)
     Span { left: x - 30, right: x + 40 + width }
   })
+
+  Captions { entrances: night.entrances, texts, spans }
 }
 
-// How far to the right the captions reach.
-pub fn right_end(night: Performance) -> Int {
-  caption_spans(night).map(span => span.right).max() else 0
-}
+// How far to the right they reach.
+pub fn Captions.right_end(self) -> Int { @spans.map(span => span.right).max() else 0 }
 
 fn caption(number: Int, entrance: Entrance, text: Str, top: Int) -> Html {
   """
@@ -36,12 +39,12 @@ fn caption(number: Int, entrance: Entrance, text: Str, top: Int) -> Html {
 }
 
 // Draws from `top` down, and returns the picture with its bottom.
-pub fn draw(night: Performance, top: Int) -> (Html, Int) {
-  caption_lanes = lanes.assign(caption_spans(night))
+pub fn Captions.draw(self, top: Int) -> (Html, Int) {
+  caption_lanes = lanes.assign(@spans)
   var parts = List<Html>()
-  for index, text in captions.for_entrances(night) {
+  for index, text in @texts {
     y = top + caption_height * caption_lanes[index]
-    parts.push(caption(index + 1, night.entrances[index], text, y))
+    parts.push(caption(index + 1, @entrances[index], text, y))
   }
 
   (Html.join(parts), top + caption_height * lanes.count(caption_lanes) + 4)
